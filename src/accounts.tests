@@ -1,0 +1,24 @@
+import keys
+import server/scenarios { anonymous }
+import ./lab { admin, researcher, technician, with_server }
+
+with scenarios, Keys, keys.KeyChecks = lab.fake_keys()
+
+test "only an admin adds accounts and hands out tokens" {
+  with_server(() => {
+    eve = `{"name":"eve","role":"admin"}`
+    expect anonymous().post("/accounts", eve).status() == 401
+    for client in [researcher("ann"), technician()] {
+      expect client.post("/accounts", eve).status() == 403
+      expect client.post("/accounts/1/token", "").status() == 403
+    }
+  })
+}
+
+test "a new token ends the last one" {
+  with_server(() => {
+    ann = researcher("ann")
+    expect admin().post("/accounts/2/token", "").status() == 201
+    expect ann.post("/accounts/2/token", "").status() == 401
+  })
+}
