@@ -1,0 +1,104 @@
+// How far a sample's order has been filled, and what it needs next. All of that is worked out from
+// the sample's runs each time, so there's no stored total to put right when a run is failed later.
+import json { Json }
+import sql { Row }
+
+// A trillion is many times what the largest sequencer gives in a run.
+pub const max_reads = 1_000_000_000_000
+
+pub type Reads = Int where 0 <= it <= max_reads
+pub type PositiveReads = Int where 1 <= it <= max_reads
+
+pub type Intake = pending | passed | failed
+pub Intake is Json, Row
+
+pub type RunState = planned | good | failed
+pub RunState is Json, Row
+
+// A top-up makes up for what a good run was planned to give and didn't. Anything else is initial,
+// including the repeat of a failed run and the rest of an order that didn't fit in one run.
+pub type Kind = initial | top_up
+pub Kind is Json, Row
+
+// A sample's place in one run. `reads` is 0 until the run's results are loaded.
+pub data Placement is Row {
+  run_id: Int,
+  run_state: RunState,
+  kind: Kind,
+  planned_reads: PositiveReads,
+  reads: Reads,
+}
+
+pub data Progress {
+  reads_ordered: PositiveReads,
+  intake: Intake,
+  is_stopped: Bool = false,
+  placements: List<Placement> = [],  // oldest first
+}
+
+pub type Status = awaiting_intake | waiting | planned | complete | stopped
+pub Status is Json
+
+// What a sample asks of the next run.
+pub data Need { kind: Kind, reads: PositiveReads }
+
+// The spec's "usable yield". The claims use this, and the code doesn't.
+pub spec fn good_reads(placements: [Placement]) -> Int {
+  placements.filter(each => each.run_state == :good).sum(each => each.reads)
+}
+
+pub fn Placement.usable_reads(self) -> Reads {
+  if @run_state == :good { @reads } else { 0 }
+}
+
+pub fn Progress.usable_reads(self) -> Int {
+  claim result == good_reads(@placements)
+  claim result >= 0
+
+  @placements.sum(each => each.usable_reads())
+}
+
+pub fn Progress.missing_reads(self) -> Reads {
+  claim result == max(@reads_ordered - good_reads(@placements), 0)
+
+  max(@reads_ordered - @usable_reads(), 0)
+}
+
+pub fn Progress.status(self) -> Status {
+  claim (result == :complete) == (good_reads(@placements) >= @reads_ordered)
+
+  if @missing_reads() == 0 { return :complete }
+  if @placements.any(each => each.run_state == :planned) { return :planned }
+  if @is_stopped { return :stopped }
+  if @intake == :pending { :awaiting_intake } else { :waiting }
+}
+
+fn Placement.initial_shortfall(self) -> Reads {
+  if @run_state == :good and @kind == :initial { max(@planned_reads - @reads, 0) } else { 0 }
+}
+
+// Initial reads and a top-up are never asked for together, since they may have different payers.
+pub fn Progress.need(self) -> Need? {
+  // A sample that's short always asks for more, unless one of these three things holds it back.
+  claim (result is not none)
+    == (good_reads(@placements) < @reads_ordered
+      and @intake != :pending
+      and not @is_stopped
+      and not @placements.any(each => each.run_state == :planned))
+  claim if result is some(need) { good_reads(@placements) + need.reads <= @reads_ordered }
+
+  // Reads that a good run failed to give are never asked for as initial ones, to be charged for.
+  claim if result is some(need) and need.kind == :initial {
+    every each in @placements {
+      if each.run_state == :good and each.kind == :initial {
+        need.reads <= @reads_ordered - each.planned_reads
+      }
+    }
+  }
+
+  if @status() != :waiting { return none }
+  missing = @missing_reads()
+  not_yet_run = missing - @placements.sum(each => each.initial_shortfall())
+  if not_yet_run > 0 { return Need { kind: :initial, reads: not_yet_run } }
+  Need { kind: :top_up, reads: missing }
+}

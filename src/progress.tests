@@ -1,0 +1,53 @@
+pub fn ran(
+  run_state: RunState,
+  kind: Kind,
+  planned_reads: PositiveReads,
+  reads: Reads,
+) -> Placement {
+  Placement { run_id: 1, run_state, kind, planned_reads, reads }
+}
+
+fn order_of_100(take placements: List<Placement>) -> Progress {
+  Progress { reads_ordered: 100, intake: :passed, placements }
+}
+
+test "a new sample asks for its whole order, once it has been checked" {
+  expect order_of_100([]).need() == Need { kind: :initial, reads: 100 }
+  unchecked = Progress { reads_ordered: 100, intake: :pending }
+  expect unchecked.status() == :awaiting_intake and unchecked.need() is none
+}
+
+test "a sample is topped up until it has every read" {
+  var sample = order_of_100([ran(:good, :initial, 100, 60)])
+  expect sample.need() == Need { kind: :top_up, reads: 40 }
+  sample.placements.push(ran(:good, :top_up, 40, 39))
+  expect sample.need() == Need { kind: :top_up, reads: 1 }
+  sample.placements.push(ran(:good, :top_up, 1, 1))
+  expect sample.status() == :complete and sample.need() is none
+}
+
+test "a failed run is repeated on the same terms" {
+  expect order_of_100([ran(:failed, :initial, 100, 500)]).need()
+    == Need { kind: :initial, reads: 100 }
+  expect order_of_100([ran(:good, :initial, 100, 60), ran(:failed, :top_up, 40, 40)]).need()
+    == Need { kind: :top_up, reads: 40 }
+}
+
+test "a top-up still counts when the run before it turns out to have failed" {
+  sample = order_of_100([ran(:failed, :initial, 100, 60), ran(:good, :top_up, 40, 40)])
+  expect sample.need() == Need { kind: :initial, reads: 60 }
+}
+
+test "the rest of a split order isn't a top-up, and comes before one" {
+  var sample = order_of_100([ran(:good, :initial, 70, 65)])
+  expect sample.need() == Need { kind: :initial, reads: 30 }
+  sample.placements.push(ran(:good, :initial, 30, 30))
+  expect sample.need() == Need { kind: :top_up, reads: 5 }
+}
+
+test "a sample that's planned or stopped asks for nothing" {
+  planned = order_of_100([ran(:planned, :initial, 100, 0)])
+  expect planned.status() == :planned and planned.need() is none
+  stopped = Progress { ..order_of_100([]), is_stopped: true }
+  expect stopped.status() == :stopped and stopped.need() is none
+}
