@@ -1,0 +1,68 @@
+// Who pays for each of a sample's runs, and how much.
+import json { Json }
+import ./progress { Intake, Kind, Placement, Progress, Reads }
+
+// In cents for a million reads. The limit keeps a price times any number of reads inside an Int.
+pub type Price = Int where 0 <= it <= 1_000_000
+
+pub type Payer = lab | customer
+pub Payer is Json
+
+// A failed intake check is the only thing that makes a shortfall the customer's.
+pub table payer(kind: Kind, intake: Intake) -> Payer {
+  :initial | _                   => :customer
+  :top_up  | :failed             => :customer
+  :top_up  | :passed or :pending => :lab
+}
+
+// What one run comes to. `counted_reads` went toward the order, and `cents` is the customer's part.
+pub data Charge { payer: Payer, counted_reads: Reads, surplus_reads: Reads, cents: Int }
+
+fn charge(placement: Placement, intake: Intake, missing: Reads, price: Price) -> Charge {
+  usable = placement.usable_reads()
+  counted_reads = min(usable, missing)
+  who = if placement.run_state == :failed { Payer.lab } else { payer(placement.kind, intake) }
+  Charge {
+    payer: who,
+    counted_reads,
+    surplus_reads: usable - counted_reads,
+    cents: if who == :customer { counted_reads * price / 1_000_000 } else { 0 },
+  }
+}
+
+spec fn is_fair(due: Charge, run: Placement, intake: Intake, price: Int) -> Bool {
+  if run.run_state != :good {
+    return due.cents == 0 and due.counted_reads == 0 and due.surplus_reads == 0
+  }
+
+  if due.counted_reads + due.surplus_reads != run.reads { return false }
+  if run.kind == :top_up and intake != :failed { return due.payer == :lab and due.cents == 0 }
+  due.payer == :customer and due.cents == due.counted_reads * price / 1_000_000
+}
+
+// Returns a charge for each of the sample's placements. Runs fill the order oldest first, so any
+// surplus falls in the later ones.
+pub fn charges(sample: Progress, price: Price) -> List<Charge> {
+  spec delivered = min(progress.good_reads(sample.placements), sample.reads_ordered)
+  claim result.size == sample.placements.size
+  claim every at, due in result { is_fair(due, sample.placements[at], sample.intake, price) }
+  claim result.sum(due => due.counted_reads) == delivered
+
+  // Whatever happened in the runs, nobody pays for reads that they didn't both order and get.
+  claim result.sum(due => due.cents) * 1_000_000 <= delivered * price
+
+  var all_due = List<Charge>(), missing: Reads = sample.reads_ordered
+  for at, placement in sample.placements {
+    spec filled = sample.reads_ordered - missing
+
+    invariant filled == min(progress.good_reads(sample.placements[..at]), sample.reads_ordered)
+    invariant all_due.sum(due => due.counted_reads) == filled
+    invariant all_due.sum(due => due.cents) * 1_000_000 <= filled * price
+
+    due = charge(placement, sample.intake, missing, price)
+    missing -= due.counted_reads
+    all_due.push(due)
+  }
+
+  all_due
+}
