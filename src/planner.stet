@@ -1,0 +1,54 @@
+// Chooses the samples for the next run.
+import ./progress { Kind, PositiveReads }
+import ./tags { Tag }
+
+// Four full plates are 1,536. This bounds the size of a run's results.
+pub const max_samples = 2_000
+
+// Reads for one sample, either as it asks for them or as a run grants them.
+pub data Slot { sample_id: Int, tag: Tag, kind: Kind, reads: PositiveReads }
+
+pub spec fn total_reads(slots: [Slot]) -> Int { slots.sum(slot => slot.reads) }
+
+spec fn grants(slot: Slot, asked: Slot) -> Bool {
+  slot.sample_id == asked.sample_id
+    and slot.tag == asked.tag
+    and slot.kind == asked.kind
+    and slot.reads <= asked.reads
+}
+
+// Takes each sample in turn unless its tag clashes with one that's in. The last one may get only
+// part of what it asks for, so that even an order that's larger than any run makes progress.
+pub fn plan(waiting: [Slot], capacity: PositiveReads) -> List<Slot> {
+  claim every i in 0..result.size {
+    every j in 0..i {
+      result[j].tag != result[i].tag and not tags.clash(result[j].tag, result[i].tag)
+    }
+  }
+
+  claim total_reads(result) <= capacity and result.size <= max_samples
+  claim every slot in result {
+    any asked in waiting { grants(slot, asked) }
+  }
+
+  // While there's room, only a clash keeps a sample out.
+  claim if total_reads(result) < capacity and result.size < max_samples {
+    every asked in waiting {
+      result.has(asked) or result.any(slot => tags.clash(slot.tag, asked.tag))
+    }
+  }
+
+  // Top-ups go first, since their customers have already waited for one run. Within a kind, the
+  // sample that was ordered first does.
+  queue = waiting.sorted_by(slot => (slot.kind != :top_up, slot.sample_id))
+  var slots = List<Slot>(), room: Int = capacity
+  for asked in queue {
+    if room == 0 or slots.size == max_samples { break }
+    if slots.any(slot => tags.clash(slot.tag, asked.tag)) { continue }
+    reads = min(asked.reads, room)
+    slots.push(Slot { ..asked, reads })
+    room -= reads
+  }
+
+  slots
+}
