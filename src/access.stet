@@ -6,8 +6,10 @@ import keys
 import sql { Row }
 import server/auth
 import server/http { MaybeStaff, SignedIn, Staff }
+import server/row_ids { Id }
 import server/tables
 import server/verbs
+import ./billing { Price }
 
 // ## Callers
 
@@ -59,4 +61,23 @@ Accounts is tables.OfMember {
 
 pub fn accounts(admin: Admin) -> sql.Writable<Accounts, sql.Everyone> {
   Accounts.whole().for_staff(admin.staff)
+}
+
+pub type ReadTypes {}
+pub data ReadType is Json, Row { id: Id<ReadTypes>, name: Text, cents_per_million: Price }
+
+ReadTypes is tables.Unowned {
+  name = "read_type"
+  Public = ReadType
+}
+
+pub ReadTypes is row_ids.Table {
+  Key = Int
+  fn column() -> row_ids.Column { ReadTypes.whole().ids_in("id") }
+}
+
+pub fn read_types() -> sql.Rows<ReadType> { ReadTypes.readable() }
+
+pub fn read_types_for_staff(staff: Staff<Text>) -> sql.Writable<ReadTypes, sql.Everyone> {
+  ReadTypes.whole().for_staff(staff)
 }

@@ -21,5 +21,14 @@ pub Migrations is db.Schema {
         insert into account (name, role) values ('admin', 'admin')
         """,
     ),
+    db.step(
+      "create_read_type",
+      """
+        create table read_type (
+          id bigserial primary key,
+          name text not null unique,
+          cents_per_million bigint not null check (cents_per_million >= 0))
+        """,
+    ),
   ]
 }
