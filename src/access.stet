@@ -81,3 +81,44 @@ pub fn read_types() -> sql.Rows<ReadType> { ReadTypes.readable() }
 pub fn read_types_for_staff(staff: Staff<Text>) -> sql.Writable<ReadTypes, sql.Everyone> {
   ReadTypes.whole().for_staff(staff)
 }
+
+pub type Orders {}
+
+Orders is tables.OfMember {
+  name = "orders"
+  member_column = "researcher_id"
+}
+
+pub type Samples {}
+
+Samples is tables.OfParent {
+  Parent = Orders
+  name = "sample"
+  parent_column = "order_id"
+}
+
+pub fn own_orders(caller: SignedIn<Text>) -> sql.Writable<Orders> {
+  Orders.writable(caller.owner())
+}
+
+// Some orders, and all that belongs to them.
+pub type Reach { pub readonly orders: sql.Rows<Orders>, parents: sql.Parents<Orders> }
+
+pub fn own(caller: SignedIn<Text>) -> Reach {
+  orders = own_orders(caller)
+  Reach { orders: orders.read_only(), parents: orders.as_parents() }
+}
+
+pub fn whole_lab(staff: Staff<Text>) -> Reach {
+  orders = Orders.whole().for_staff(staff)
+  Reach { orders: orders.read_only(), parents: orders.as_parents() }
+}
+
+// Staff reach everyone's orders, and a researcher only their own.
+pub fn visible(user: MaybeStaff<Text>) -> Reach {
+  if user.staff is some(staff) { whole_lab(staff) } else { own(user.caller) }
+}
+
+pub fn Reach.samples(self) -> sql.Writable<Samples, sql.Children> {
+  Samples.under(@parents).writable()
+}

@@ -1,5 +1,6 @@
 // The tables, and the rules that the database keeps whichever route writes to them.
 import server/db
+import server/db_rules
 import server/idempotency_sql
 
 pub type Migrations {}
@@ -29,6 +30,35 @@ pub Migrations is db.Schema {
           name text not null unique,
           cents_per_million bigint not null check (cents_per_million >= 0))
         """,
+    ),
+    db.step(
+      "create_orders",
+      """
+        create table orders (
+          id bigserial primary key,
+          researcher_id bigint not null references account,
+          name text not null,
+          read_type_id bigint not null references read_type,
+          cents_per_million bigint not null check (cents_per_million >= 0),
+          placed_at timestamptz not null default now());
+        create index orders_by_researcher on orders (researcher_id, id);
+
+        create table sample (
+          id bigserial primary key,
+          order_id bigint not null references orders,
+          name text not null,
+          tag text not null check (tag ~ '^[ACGT]+([+][ACGT]+)?$'),
+          reads_ordered bigint not null check (reads_ordered > 0),
+          intake text not null default 'pending' check (intake in ('pending', 'passed', 'failed')),
+          is_stopped boolean not null default false);
+        create index sample_by_order on sample (order_id, id)
+        """,
+    ),
+    db_rules.on_insert(
+      "order_quota",
+      "orders",
+      "(select count(*) from orders where researcher_id = new.researcher_id) <= 10000",
+      message: "An account can place at most 10,000 orders.",
     ),
   ]
 }

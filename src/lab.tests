@@ -1,6 +1,6 @@
 // Helpers for the tests that run the real server beside an empty database, on a simulated network
 // and clock.
-import json
+import json { Json }
 import keys { FakeKeys }
 import server/db { Schema }
 import server/scenarios { TestClient, as_user }
@@ -31,3 +31,28 @@ fn add_account(name: Str, role: Str) -> TestClient {
 
 pub fn researcher(name: Str) -> TestClient { add_account(name, "researcher") }
 pub fn technician(name: Str = "tess") -> TestClient { add_account(name, "technician") }
+
+// At this price, a read costs a cent.
+pub fn add_read_type(name: Str = "2x150") -> Int {
+  body = json.object().text("name", name).int("cents_per_million", 1_000_000).finish()
+  admin().post("/read-types", body).int_at("id")
+}
+
+data NewSample is Json { name: Text, tag: Text, reads_ordered: Int }
+
+// Each sample is a tag and a number of reads.
+pub fn order_body(read_type: Int, samples: [(Str, Int)], name: Str = "leaf") -> Text {
+  new = samples.map(((tag, reads_ordered)) => NewSample { name, tag, reads_ordered })
+  json.object().text("name", name).int("read_type_id", read_type).put("samples", new).finish()
+}
+
+pub data Placed is Json { id: Int, sample_ids: List<Int> }
+
+pub fn order(
+  client: TestClient,
+  read_type: Int,
+  samples: [(Str, Int)],
+  name: Str = "leaf",
+) -> Placed {
+  json.decode<Placed>(client.post("/orders", order_body(read_type, samples, name)).body)
+}

@@ -12,10 +12,12 @@ import ./access { Role }
 import ./accounts
 import ./database
 import ./read_types
+import ./orders
 
 fn add_routes(edit router: http.Router<Text>) {
   accounts.add_routes(edit router)
   read_types.add_routes(edit router)
+  orders.add_routes(edit router)
   router.health("/healthz", () => true)
 }
 
@@ -29,7 +31,8 @@ fn main() {
     fail config.invalid("ADMIN_TOKEN", "it's under 16 bytes, so it could be guessed")
   }
 
-  http_config = http.Config { max_body: 65_536, staff_role: Int(Role.technician) }
+  // An order of 1,000 samples with the longest names and tags fits in a body.
+  http_config = http.Config { max_body: 1 << 20, staff_role: Int(Role.technician) }
 
   // Check the settings first, since a migration can't be undone.
   http_config.validate(host)

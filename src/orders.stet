@@ -1,0 +1,71 @@
+// Researchers order reads for their samples.
+import error
+import format
+import json { Json }
+import sql { Row }
+import server/db { Page, Tx }
+import server/http { Created, MaybeStaff, SignedIn }
+import server/row
+import server/verbs { Verbs }
+import ./access { ReadType }
+import ./billing { Price }
+import ./inputs { Name, Paging }
+import ./progress { PositiveReads }
+import ./samples { SampleView }
+import ./tags { Tag }
+
+pub fn add_routes(edit router: http.Router<Text>) {
+  router.change("POST /orders", place_order)
+  router.read("GET /orders", list_orders)
+  router.query("GET /orders/:id", show_order)
+}
+
+data NewSample is Json, Row { name: Name, tag: Tag, reads_ordered: PositiveReads }
+type NewSamples = List<NewSample> where 1 <= it.size <= 1_000
+data NewOrder is Json { name: Name, read_type_id: Int, samples: NewSamples }
+data Placed is Json { id: Int, sample_ids: List<Int> }
+
+// An order's samples may share a tag. They then go in different runs.
+fn place_order(caller: SignedIn<Text>, edit tx: Tx, new: NewOrder) -> Created<Placed> {
+  read_type = error.check_field(
+    "read_type_id",
+    tx.find<ReadType>(access.read_types(), new.read_type_id),
+    "isn't one of the lab's read types",
+  )
+
+  id = row.required(tx.execute_one<Int>("""
+    insert into {access.own_orders(caller)} (name, read_type_id, cents_per_million)
+    values ({new.name}, {new.read_type_id}, {read_type.cents_per_million}) returning id
+    """))
+
+  own_samples = access.own(caller).samples()
+  _ = tx.insert_all(own_samples.under_parent(id), new.samples)
+  sample_ids = tx.all<Int>("select id from {own_samples} where order_id = {id} order by id")
+  Created(Placed { id, sample_ids })
+}
+
+data Order is Json, Row {
+  id: Int,
+  researcher_id: Int,
+  name: Text,
+  read_type_id: Int,
+  cents_per_million: Price,
+  placed_at: Moment,
+}
+
+fn list_orders(user: MaybeStaff<Text>, paging: Paging) -> Page<Order> {
+  db.page<Order>(access.visible(user).orders, "id", paging.page())
+}
+
+data OrderView is Json { order: format.Flat<Order>, is_complete: Bool, samples: List<SampleView> }
+
+fn show_order(user: MaybeStaff<Text>, edit tx: Tx, id: Int) -> OrderView {
+  reach = access.visible(user)
+  order = error.found(tx.find<Order>(reach.orders, id))
+  views = samples.load(edit tx, reach, "order_id = {id}").map(sample => sample.view())
+  OrderView {
+    order: format.Flat(order),
+    is_complete: views.all(view => view.status == :complete),
+    samples: views,
+  }
+}

@@ -1,0 +1,60 @@
+import keys
+import server/scenarios
+import ./lab { add_read_type, order, researcher, technician, with_server }
+
+with scenarios, Keys, keys.KeyChecks = lab.fake_keys()
+
+test "an order is seen by its researcher and the lab, and by nobody else" {
+  with_server(() => {
+    (tess, ann, bo) = (technician(), researcher("ann"), researcher("bo"))
+    placed = order(ann, add_read_type(), [("AAAA", 100), ("CCCC+GG", 200)])
+    for client in [ann, tess] {
+      shown = client.get("/orders/{placed.id}")
+      expect shown.int_at("samples.1.id") == placed.sample_ids[1]
+      expect shown.int_at("samples.1.missing_reads") == 200
+      expect shown.text_at("samples.1.status") == "awaiting_intake"
+      expect shown.json_at("is_complete") == "false"
+      expect client.get("/orders").int_at("items.size") == 1
+    }
+
+    expect bo.get("/orders/{placed.id}").status() == 404
+    expect bo.get("/orders").int_at("items.size") == 0
+  })
+}
+
+test "an order keeps the price that it was placed at" {
+  with_server(() => {
+    (ann, read_type) = (researcher("ann"), add_read_type())
+    id = order(ann, read_type, [("AAAA", 100)]).id
+    expect technician().put("/read-types/{read_type}/price", `{"cents_per_million":7}`).status()
+      == 204
+    expect ann.get("/orders/{id}").int_at("cents_per_million") == 1_000_000
+  })
+}
+
+test "a bad order is refused whole" {
+  with_server(() => {
+    (ann, read_type) = (researcher("ann"), add_read_type())
+    for body in [
+      lab.order_body(read_type, []),
+      lab.order_body(read_type, [("AAAA", 1), ("aaaa", 1)]),
+      lab.order_body(read_type, [("AAAA", 0)]),
+      lab.order_body(read_type, [("AAAA", 1_000_000_000_001)]),
+      lab.order_body(99, [("AAAA", 1)]),
+    ] {
+      expect ann.post("/orders", body).status() == 400
+    }
+
+    expect ann.get("/orders").int_at("items.size") == 0
+  })
+}
+
+test "a retry doesn't order twice, even if a reply is lost" {
+  with_server(() => {
+    ann = researcher("ann").with_header("idempotency-key", "k")
+    body = lab.order_body(add_read_type(), [("AAAA", 100)])
+    _ = simulate(only: [:lost_reply], () => ann.post("/orders", body))
+    expect ann.post("/orders", body).status() == 201
+    expect ann.get("/orders").int_at("items.size") == 1
+  })
+}
