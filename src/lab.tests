@@ -3,7 +3,7 @@
 import json { Json }
 import keys { FakeKeys }
 import server/db { Schema }
-import server/scenarios { TestClient, as_user }
+import server/scenarios { Reply, TestClient, as_user }
 import server/test_db
 import ./database
 import ./main
@@ -55,4 +55,8 @@ pub fn order(
   name: Str = "leaf",
 ) -> Placed {
   json.decode<Placed>(client.post("/orders", order_body(read_type, samples, name)).body)
+}
+
+pub fn check_in(client: TestClient, passed: [Int] = [], failed: [Int] = []) -> Reply {
+  client.post("/intake-checks", json.object().put("passed", passed).put("failed", failed).finish())
 }

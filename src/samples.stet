@@ -1,10 +1,21 @@
-// Reads samples along with their progress.
+// Samples: their progress, their intake checks, and stopping them.
+import error
 import json { Json }
 import sql { Row }
-import server/db { Tx }
+import server/db { Page, Tx }
+import server/http { MaybeStaff, Staff }
+import server/verbs { Verbs }
 import ./access { Reach }
+import ./inputs { Paging }
 import ./progress { Intake, PositiveReads, Progress, Status }
 import ./tags { Tag }
+
+pub fn add_routes(edit router: http.Router<Text>) {
+  router.query("GET /samples", list_samples)
+  router.query("GET /samples/:id", show_sample)
+  router.change("POST /samples/:id/stop", stop)
+  router.change("POST /intake-checks", record_intake)
+}
 
 pub data Sample { id: Int, order_id: Int, name: Text, tag: Tag, progress: Progress }
 
@@ -60,4 +71,52 @@ pub fn Sample.view(self) -> SampleView {
     usable_reads: @progress.usable_reads(),
     missing_reads: @progress.missing_reads(),
   }
+}
+
+data Filter is http.Query { intake: Intake? = none }
+data Listed is Row { id: Int }
+
+fn list_samples(
+  user: MaybeStaff<Text>,
+  edit tx: Tx,
+  filter: Filter,
+  paging: Paging,
+) -> Page<SampleView> {
+  reach = access.visible(user)
+  var rows = reach.samples()
+  if filter.intake is some(intake) { rows = rows.where("intake = {intake}") }
+  page = tx.page<Listed>(rows, "id", paging.page())
+  ids = page.items.map(listed => listed.id)
+  Page {
+    items: load(edit tx, reach, "id = any({ids})").map(sample => sample.view()),
+    next: page.next,
+  }
+}
+
+fn show_sample(user: MaybeStaff<Text>, edit tx: Tx, id: Int) -> SampleView {
+  [sample] = load(edit tx, access.visible(user), "id = {id}") else fail error.not_found()
+  sample.view()
+}
+
+// A run that's already planned goes ahead, since it may be on the sequencer by now.
+fn stop(user: MaybeStaff<Text>, edit tx: Tx, id: Int) {
+  tx.must_change("update {access.visible(user).samples()} set is_stopped = true where id = {id}")
+}
+
+type SampleIds = List<Int> where it.size <= 2_000
+data IntakeChecks is Json { passed: SampleIds = [], failed: SampleIds = [] }
+
+fn record_intake(staff: Staff<Text>, edit tx: Tx, checks: IntakeChecks) {
+  ids = checks.passed + checks.failed
+  changed = tx.execute_and_count("""
+    update {access.whole_lab(staff).samples()}
+    set intake = case when id = any({checks.passed}) then 'passed' else 'failed' end
+    where id = any({ids})
+    """)
+
+  error.check(
+    changed == ids.size,
+    "Each id must be a sample's, and be listed once.",
+    code: "bad_samples",
+  )
 }
