@@ -122,3 +122,26 @@ pub fn visible(user: MaybeStaff<Text>) -> Reach {
 pub fn Reach.samples(self) -> sql.Writable<Samples, sql.Children> {
   Samples.under(@parents).writable()
 }
+
+pub type Runs {}
+Runs is tables.Unowned { name = "run" }
+
+pub fn runs(staff: Staff<Text>) -> sql.Writable<Runs, sql.Everyone> {
+  Runs.whole().for_staff(staff)
+}
+
+pub type Placements {}
+
+Placements is tables.OfParent {
+  Parent = Samples
+  name = "placement"
+  parent_column = "sample_id"
+}
+
+pub fn placements(staff: Staff<Text>) -> sql.Writable<Placements, sql.Everyone> {
+  Placements.whole(Samples.whole(Orders.whole())).for_staff(staff)
+}
+
+pub fn Reach.placements(self) -> sql.Rows<Placements> {
+  Placements.under(@samples().as_parents()).readable()
+}

@@ -60,5 +60,49 @@ pub Migrations is db.Schema {
       "(select count(*) from orders where researcher_id = new.researcher_id) <= 10000",
       message: "An account can place at most 10,000 orders.",
     ),
+    // A placement has copies of its run's state and its sample's tag, so that unique keys can keep
+    // the rules about them. The foreign keys keep those copies true.
+    db.step(
+      "create_run",
+      """
+        create table run (
+          id bigserial primary key,
+          read_type_id bigint not null references read_type,
+          capacity bigint not null check (capacity > 0),
+          state text not null default 'planned' check (state in ('planned', 'good', 'failed')),
+          planned_at timestamptz not null default now(),
+          unique (id, state));
+
+        alter table sample add unique (id, tag);
+
+        create table placement (
+          run_id bigint not null,
+          run_state text not null default 'planned',
+          sample_id bigint not null references sample,
+          tag text not null,
+          kind text not null check (kind in ('initial', 'top_up')),
+          planned_reads bigint not null check (planned_reads > 0),
+          reads bigint not null default 0 check (reads >= 0),
+          primary key (sample_id, run_id),
+          foreign key (run_id, run_state) references run (id, state)
+            on update cascade on delete cascade,
+          foreign key (sample_id, tag) references sample (id, tag),
+          constraint tag_once_in_a_run unique (run_id, tag));
+        create unique index one_planned_run on placement (sample_id) where run_state = 'planned'
+        """,
+    ),
+    // Otherwise a sample that passed could be failed afterward, and charged for its top-ups.
+    db_rules.on_update(
+      "intake_is_fixed_once_placed",
+      "sample",
+      "new.intake = old.intake or not exists (select 1 from placement where sample_id = new.id)",
+      message: "A sample's intake check can't change once the sample is in a run.",
+    ),
+    db_rules.on_delete(
+      "only_a_plan_is_canceled",
+      "run",
+      "old.state = 'planned'",
+      message: "Only a run that's still planned can be canceled.",
+    ),
   ]
 }

@@ -2,6 +2,7 @@
 // and clock.
 import json { Json }
 import keys { FakeKeys }
+import sql
 import server/db { Schema }
 import server/scenarios { Reply, TestClient, as_user }
 import server/test_db
@@ -46,6 +47,7 @@ pub fn order_body(read_type: Int, samples: [(Str, Int)], name: Str = "leaf") -> 
   json.object().text("name", name).int("read_type_id", read_type).put("samples", new).finish()
 }
 
+// An order or a run.
 pub data Placed is Json { id: Int, sample_ids: List<Int> }
 
 pub fn order(
@@ -59,4 +61,26 @@ pub fn order(
 
 pub fn check_in(client: TestClient, passed: [Int] = [], failed: [Int] = []) -> Reply {
   client.post("/intake-checks", json.object().put("passed", passed).put("failed", failed).finish())
+}
+
+// Places an order whose samples all pass intake.
+pub fn passed_order(client: TestClient, read_type: Int, samples: [(Str, Int)]) -> Placed {
+  placed = order(client, read_type, samples)
+  expect check_in(admin(), passed: placed.sample_ids).status() == 204
+  placed
+}
+
+pub fn try_plan(client: TestClient, read_type: Int, capacity: Int = 1_000) -> Reply {
+  client.post(
+    "/runs",
+    json.object().int("read_type_id", read_type).int("capacity", capacity).finish(),
+  )
+}
+
+pub fn plan(client: TestClient, read_type: Int, capacity: Int = 1_000) -> Placed {
+  json.decode<Placed>(try_plan(client, read_type, capacity).body)
+}
+
+pub fn count(query: Sql) -> Int {
+  test_db.rows(query)[0][0]?.to_int() else panic("not a count")
 }

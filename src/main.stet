@@ -14,12 +14,14 @@ import ./database
 import ./read_types
 import ./orders
 import ./samples
+import ./runs
 
 fn add_routes(edit router: http.Router<Text>) {
   accounts.add_routes(edit router)
   read_types.add_routes(edit router)
   orders.add_routes(edit router)
   samples.add_routes(edit router)
+  runs.add_routes(edit router)
   router.health("/healthz", () => true)
 }
 

@@ -7,10 +7,11 @@ import server/db { Page, Tx }
 import server/http { Created, MaybeStaff, SignedIn }
 import server/row
 import server/verbs { Verbs }
-import ./access { ReadType }
+import ./access
 import ./billing { Price }
 import ./inputs { Name, Paging }
 import ./progress { PositiveReads }
+import ./read_types
 import ./samples { SampleView }
 import ./tags { Tag }
 
@@ -27,12 +28,7 @@ data Placed is Json { id: Int, sample_ids: List<Int> }
 
 // An order's samples may share a tag. They then go in different runs.
 fn place_order(caller: SignedIn<Text>, edit tx: Tx, new: NewOrder) -> Created<Placed> {
-  read_type = error.check_field(
-    "read_type_id",
-    tx.find<ReadType>(access.read_types(), new.read_type_id),
-    "isn't one of the lab's read types",
-  )
-
+  read_type = read_types.named_in_body(edit tx, new.read_type_id)
   id = row.required(tx.execute_one<Int>("""
     insert into {access.own_orders(caller)} (name, read_type_id, cents_per_million)
     values ({new.name}, {new.read_type_id}, {read_type.cents_per_million}) returning id

@@ -15,6 +15,12 @@ pub fn add_routes(edit router: http.Router<Text>) {
   router.change("PUT /read-types/:id/price", set_price)
 }
 
+// Finds the read type in a body's `read_type_id`, or fails with 400.
+pub fn named_in_body(edit tx: Tx, id: Int) -> ReadType {
+  found = tx.find<ReadType>(access.read_types(), id)
+  error.check_field("read_type_id", found, "isn't one of the lab's read types")
+}
+
 fn list_read_types(_: SignedIn<Text>, paging: Paging) -> Page<ReadType> {
   db.page<ReadType>(access.read_types(), "id", paging.page())
 }

@@ -7,7 +7,7 @@ import server/http { MaybeStaff, Staff }
 import server/verbs { Verbs }
 import ./access { Reach }
 import ./inputs { Paging }
-import ./progress { Intake, PositiveReads, Progress, Status }
+import ./progress { Intake, Placement, PositiveReads, Progress, Status }
 import ./tags { Tag }
 
 pub fn add_routes(edit router: http.Router<Text>) {
@@ -29,9 +29,18 @@ data SampleRow is Row {
   is_stopped: Bool,
 }
 
+data PlacementRow is Row { sample_id: Int, placement: Placement }
+
 // Returns the samples within reach that meet `condition`, oldest first.
 pub fn load(edit tx: Tx, reach: Reach, take condition: sql.Where<access.Samples>) -> List<Sample> {
   rows = tx.all<SampleRow>("select * from {reach.samples().where(condition)} order by id")
+  var placements = Map.of(rows, row => (row.id, List<Placement>()))
+  for found in tx.all<PlacementRow>(
+    "select * from {reach.placements()} where sample_id = any({placements.keys()}) order by run_id"
+  ) {
+    placements[found.sample_id].push(found.placement)
+  }
+
   rows.map(row => Sample {
     id: row.id,
     order_id: row.order_id,
@@ -41,6 +50,7 @@ pub fn load(edit tx: Tx, reach: Reach, take condition: sql.Where<access.Samples>
       reads_ordered: row.reads_ordered,
       intake: row.intake,
       is_stopped: row.is_stopped,
+      placements: placements[row.id],
     },
   })
 }

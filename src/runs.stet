@@ -1,0 +1,132 @@
+// Technicians plan runs. A run holds many researchers' samples, so only staff see one.
+import error
+import format
+import json { Json }
+import sql { Row }
+import server/db { Page, Tx }
+import server/http { Created, Staff }
+import server/row
+import server/verbs { Verbs }
+import ./access { ReadType }
+import ./inputs { Paging }
+import ./planner { Slot }
+import ./progress { Kind, PositiveReads, RunState }
+import ./read_types
+import ./samples
+
+pub fn add_routes(edit router: http.Router<Text>) {
+  // These two read every waiting sample of a read type.
+  router.with(http.Options { cpu: 10s }, group => {
+    group.query("GET /read-types/:id/queue", show_queue)
+    group.change("POST /runs", plan_run)
+  })
+
+  router.read("GET /runs", list_runs)
+  router.query("GET /runs/:id", show_run)
+  router.change("DELETE /runs/:id", cancel_run)
+}
+
+// The condition leaves out the lab's finished work, so that it isn't loaded. `need` decides the
+// rest.
+fn waiting(edit tx: Tx, staff: Staff<Text>, read_type_id: Int) -> List<Slot> {
+  lab = access.whole_lab(staff)
+  unfinished = samples.load(edit tx, lab, """
+    intake <> 'pending' and not is_stopped
+    and order_id in (select orders.id from {lab.orders} where orders.read_type_id = {read_type_id})
+    and reads_ordered > (
+      select coalesce(sum(placement.reads), 0) from {lab.placements()}
+      where placement.sample_id = sample.id and placement.run_state = 'good')
+    """)
+
+  unfinished.filter_map(sample => {
+    need = try sample.progress.need()
+    Slot { sample_id: sample.id, tag: sample.tag, kind: need.kind, reads: need.reads }
+  })
+}
+
+data Demand is Json { samples: Int, reads: Int }
+data Queue is Json { top_up: Demand, initial: Demand }
+
+fn demand(slots: [Slot], kind: Kind) -> Demand {
+  of_kind = slots.filter(slot => slot.kind == kind)
+  Demand { samples: of_kind.size, reads: of_kind.sum(slot => Int(slot.reads)) }
+}
+
+fn show_queue(staff: Staff<Text>, edit tx: Tx, id: Int) -> Queue {
+  _ = error.found(tx.find<ReadType>(access.read_types(), id))
+  slots = waiting(edit tx, staff, id)
+  Queue { top_up: demand(slots, :top_up), initial: demand(slots, :initial) }
+}
+
+data NewRun is Json { read_type_id: Int, capacity: PositiveReads }
+data Planned is Json { id: Int, sample_ids: List<Int> }
+
+data NewPlacement is Row { run_id: Int, sample_id: Int, tag: Text, kind: Kind, planned_reads: Int }
+
+fn plan_run(staff: Staff<Text>, edit tx: Tx, new: NewRun) -> Created<Planned> {
+  _ = read_types.named_in_body(edit tx, new.read_type_id)
+  slots = planner.plan(waiting(edit tx, staff, new.read_type_id), new.capacity)
+  if slots.is_empty() {
+    fail error.conflict("No sample of that read type is waiting.", code: "nothing_to_run")
+  }
+
+  id = row.required(tx.execute_one<Int>("""
+    insert into {access.runs(staff)} (read_type_id, capacity)
+    values ({new.read_type_id}, {new.capacity}) returning id
+    """))
+
+  _ = tx.insert_all(
+    access.placements(staff),
+    slots.map(slot => NewPlacement {
+      run_id: id,
+      sample_id: slot.sample_id,
+      tag: slot.tag,
+      kind: slot.kind,
+      planned_reads: slot.reads,
+    }),
+  )
+
+  Created(Planned { id, sample_ids: slots.map(slot => slot.sample_id).sorted() })
+}
+
+data Run is Json, Row {
+  id: Int,
+  read_type_id: Int,
+  capacity: Int,
+  state: RunState,
+  planned_at: Moment,
+}
+
+data Filter is http.Query { state: RunState? = none }
+
+fn list_runs(staff: Staff<Text>, filter: Filter, paging: Paging) -> Page<Run> {
+  var rows = access.runs(staff)
+  if filter.state is some(state) { rows = rows.where("state = {state}") }
+  db.page<Run>(rows, "id", paging.page())
+}
+
+data Entry is Json, Row {
+  sample_id: Int,
+  name: Text,
+  tag: Text,
+  kind: Kind,
+  planned_reads: Int,
+  reads: Int,
+}
+
+data RunView is Json { run: format.Flat<Run>, samples: List<Entry> }
+
+fn show_run(staff: Staff<Text>, edit tx: Tx, id: Int) -> RunView {
+  run = error.found(tx.find<Run>(access.runs(staff), id))
+  entries = tx.all<Entry>("""
+    select placement.*, sample.name from {access.placements(staff)}
+    join {access.whole_lab(staff).samples()} on sample.id = placement.sample_id
+    where placement.run_id = {id} order by placement.sample_id
+    """)
+  RunView { run: format.Flat(run), samples: entries }
+}
+
+// Its samples go back to waiting.
+fn cancel_run(staff: Staff<Text>, edit tx: Tx, id: Int) {
+  tx.must_change("delete from {access.runs(staff)} where id = {id}")
+}
