@@ -104,5 +104,11 @@ pub Migrations is db.Schema {
       "old.state = 'planned'",
       message: "Only a run that's still planned can be canceled.",
     ),
+    db_rules.on_update(
+      "a_failed_run_stays_failed",
+      "run",
+      "old.state <> 'failed' or new.state = 'failed'",
+      message: "That run has failed, so it can't take results.",
+    ),
   ]
 }

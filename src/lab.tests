@@ -84,3 +84,11 @@ pub fn plan(client: TestClient, read_type: Int, capacity: Int = 1_000) -> Placed
 pub fn count(query: Sql) -> Int {
   test_db.rows(query)[0][0]?.to_int() else panic("not a count")
 }
+
+data Yield is Json { sample_id: Int, reads: Int }
+
+// Each result is a sample's id and its reads.
+pub fn load(client: TestClient, run: Int, results: [(Int, Int)]) -> Reply {
+  yields = results.map(((sample_id, reads)) => Yield { sample_id, reads })
+  client.put("/runs/{run}/results", json.object().put("samples", yields).finish())
+}

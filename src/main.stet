@@ -15,6 +15,7 @@ import ./read_types
 import ./orders
 import ./samples
 import ./runs
+import ./results
 
 fn add_routes(edit router: http.Router<Text>) {
   accounts.add_routes(edit router)
@@ -22,6 +23,7 @@ fn add_routes(edit router: http.Router<Text>) {
   orders.add_routes(edit router)
   samples.add_routes(edit router)
   runs.add_routes(edit router)
+  results.add_routes(edit router)
   router.health("/healthz", () => true)
 }
 
