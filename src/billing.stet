@@ -17,6 +17,7 @@ pub table payer(kind: Kind, intake: Intake) -> Payer {
 
 // What one run comes to. `counted_reads` went toward the order, and `cents` is the customer's part.
 pub data Charge { payer: Payer, counted_reads: Reads, surplus_reads: Reads, cents: Int }
+pub Charge is Json
 
 fn charge(placement: Placement, intake: Intake, missing: Reads, price: Price) -> Charge {
   usable = placement.usable_reads()

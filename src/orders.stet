@@ -1,4 +1,4 @@
-// Researchers order reads for their samples.
+// Researchers order reads for their samples, and see what those have cost.
 import error
 import format
 import json { Json }
@@ -8,9 +8,9 @@ import server/http { Created, MaybeStaff, SignedIn }
 import server/row
 import server/verbs { Verbs }
 import ./access
-import ./billing { Price }
+import ./billing { Charge, Price }
 import ./inputs { Name, Paging }
-import ./progress { PositiveReads }
+import ./progress { Kind, PositiveReads, RunState }
 import ./read_types
 import ./samples { SampleView }
 import ./tags { Tag }
@@ -19,6 +19,7 @@ pub fn add_routes(edit router: http.Router<Text>) {
   router.change("POST /orders", place_order)
   router.read("GET /orders", list_orders)
   router.query("GET /orders/:id", show_order)
+  router.query("GET /orders/:id/bill", show_bill)
 }
 
 data NewSample is Json, Row { name: Name, tag: Tag, reads_ordered: PositiveReads }
@@ -64,4 +65,37 @@ fn show_order(user: MaybeStaff<Text>, edit tx: Tx, id: Int) -> OrderView {
     is_complete: views.all(view => view.status == :complete),
     samples: views,
   }
+}
+
+data BillLine is Json {
+  sample_id: Int,
+  run_id: Int,
+  run_state: RunState,
+  kind: Kind,
+  charge: format.Flat<Charge>,
+}
+
+data Bill is Json { cents_per_million: Price, total_cents: Int, lines: List<BillLine> }
+
+// The bill so far, with a line for each run of each sample.
+fn show_bill(user: MaybeStaff<Text>, edit tx: Tx, id: Int) -> Bill {
+  reach = access.visible(user)
+  order = error.found(tx.find<Order>(reach.orders, id))
+
+  var lines = List<BillLine>()
+  for sample in samples.load(edit tx, reach, "order_id = {id}") {
+    for at, charge in billing.charges(sample.progress, order.cents_per_million) {
+      placement = sample.progress.placements[at]
+      lines.push(BillLine {
+        sample_id: sample.id,
+        run_id: placement.run_id,
+        run_state: placement.run_state,
+        kind: placement.kind,
+        charge: format.Flat(charge),
+      })
+    }
+  }
+
+  total_cents = lines.sum(line => line.charge.value.cents)
+  Bill { cents_per_million: order.cents_per_million, total_cents, lines }
 }

@@ -1,6 +1,6 @@
 import keys
 import server/scenarios
-import ./lab { add_read_type, order, researcher, technician, with_server }
+import ./lab { add_read_type, check_in, load, order, plan, researcher, technician, with_server }
 
 with scenarios, Keys, keys.KeyChecks = lab.fake_keys()
 
@@ -56,5 +56,30 @@ test "a retry doesn't order twice, even if a reply is lost" {
     _ = simulate(only: [:lost_reply], () => ann.post("/orders", body))
     expect ann.post("/orders", body).status() == 201
     expect ann.get("/orders").int_at("items.size") == 1
+  })
+}
+
+test "the lab pays to top up a sample that passed intake, and the customer one that failed" {
+  with_server(() => {
+    (tess, ann, read_type) = (technician(), researcher("ann"), add_read_type())
+    placed = order(ann, read_type, [("AA", 100), ("CC", 100)])
+    (sound, poor) = (placed.sample_ids[0], placed.sample_ids[1])
+    expect check_in(tess, passed: [sound], failed: [poor]).status() == 204
+    first = plan(tess, read_type).id
+    expect load(tess, first, [(sound, 60), (poor, 70)]).status() == 204
+
+    shown = ann.get("/orders/{placed.id}")
+    expect shown.json_at("samples.0.next_run") == `{"kind":"top_up","reads":40,"payer":"lab"}`
+    expect shown.json_at("samples.1.next_run") == `{"kind":"top_up","reads":30,"payer":"customer"}`
+
+    expect load(tess, plan(tess, read_type).id, [(sound, 50), (poor, 50)]).status() == 204
+    bill = ann.get("/orders/{placed.id}/bill")
+    expect bill.int_at("total_cents") == 60 + 70 + 30
+    expect bill.text_at("lines.1.payer") == "lab" and bill.int_at("lines.1.cents") == 0
+    expect bill.int_at("lines.3.counted_reads") == 30 and bill.int_at("lines.3.surplus_reads") == 20
+    expect researcher("bo").get("/orders/{placed.id}/bill").status() == 404
+
+    expect tess.post("/runs/{first}/fail", "").status() == 204
+    expect ann.get("/orders/{placed.id}/bill").int_at("total_cents") == 50
   })
 }

@@ -6,8 +6,9 @@ import server/db { Page, Tx }
 import server/http { MaybeStaff, Staff }
 import server/verbs { Verbs }
 import ./access { Reach }
+import ./billing { Payer }
 import ./inputs { Paging }
-import ./progress { Intake, Placement, PositiveReads, Progress, Status }
+import ./progress { Intake, Kind, Placement, PositiveReads, Progress, Status }
 import ./tags { Tag }
 
 pub fn add_routes(edit router: http.Router<Text>) {
@@ -55,6 +56,8 @@ pub fn load(edit tx: Tx, reach: Reach, take condition: sql.Where<access.Samples>
   })
 }
 
+pub data NextRun is Json { kind: Kind, reads: Int, payer: Payer }
+
 pub data SampleView is Json {
   id: Int,
   order_id: Int,
@@ -66,6 +69,7 @@ pub data SampleView is Json {
   reads_ordered: Int,
   usable_reads: Int,
   missing_reads: Int,
+  next_run: NextRun?,  // only while it's waiting
 }
 
 pub fn Sample.view(self) -> SampleView {
@@ -80,6 +84,11 @@ pub fn Sample.view(self) -> SampleView {
     reads_ordered: @progress.reads_ordered,
     usable_reads: @progress.usable_reads(),
     missing_reads: @progress.missing_reads(),
+    next_run: @progress.need().map(need => NextRun {
+      kind: need.kind,
+      reads: need.reads,
+      payer: billing.payer(need.kind, @progress.intake),
+    }),
   }
 }
 
