@@ -145,3 +145,19 @@ pub fn placements(staff: Staff<Text>) -> sql.Writable<Placements, sql.Everyone> 
 pub fn Reach.placements(self) -> sql.Rows<Placements> {
   Placements.under(@samples().as_parents()).readable()
 }
+
+pub type Comparisons {}
+
+Comparisons is tables.OfMember {
+  name = "comparison"
+  member_column = "researcher_id"
+}
+
+pub fn own_comparisons(caller: SignedIn<Text>) -> sql.Writable<Comparisons> {
+  Comparisons.writable(caller.owner())
+}
+
+pub fn visible_comparisons(user: MaybeStaff<Text>) -> sql.Rows<Comparisons> {
+  if user.staff is some(staff) { return Comparisons.whole().for_staff(staff).read_only() }
+  Comparisons.readable(user.caller.owner())
+}

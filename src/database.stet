@@ -110,5 +110,22 @@ pub Migrations is db.Schema {
       "old.state <> 'failed' or new.state = 'failed'",
       message: "That run has failed, so it can't take results.",
     ),
+    db.step(
+      "create_comparison",
+      """
+        create table comparison (
+          id bigserial primary key,
+          researcher_id bigint not null references account,
+          name text not null,
+          sample_ids bigint[] not null);
+        create index comparison_by_researcher on comparison (researcher_id, id)
+        """,
+    ),
+    db_rules.on_insert(
+      "comparison_quota",
+      "comparison",
+      "(select count(*) from comparison where researcher_id = new.researcher_id) <= 10000",
+      message: "An account can keep at most 10,000 comparisons.",
+    ),
   ]
 }

@@ -92,3 +92,10 @@ pub fn load(client: TestClient, run: Int, results: [(Int, Int)]) -> Reply {
   yields = results.map(((sample_id, reads)) => Yield { sample_id, reads })
   client.put("/runs/{run}/results", json.object().put("samples", yields).finish())
 }
+
+pub fn compare(client: TestClient, sample_ids: [Int], name: Str = "drought") -> Reply {
+  client.post(
+    "/comparisons",
+    json.object().text("name", name).put("sample_ids", sample_ids).finish(),
+  )
+}

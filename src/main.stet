@@ -16,6 +16,7 @@ import ./orders
 import ./samples
 import ./runs
 import ./results
+import ./comparisons
 
 fn add_routes(edit router: http.Router<Text>) {
   accounts.add_routes(edit router)
@@ -24,6 +25,7 @@ fn add_routes(edit router: http.Router<Text>) {
   samples.add_routes(edit router)
   runs.add_routes(edit router)
   results.add_routes(edit router)
+  comparisons.add_routes(edit router)
   router.health("/healthz", () => true)
 }
 

@@ -1,0 +1,49 @@
+import keys
+import server/scenarios
+import ./lab {
+  add_read_type, compare, load, order, passed_order, plan, researcher, technician, with_server,
+}
+
+with scenarios, Keys, keys.KeyChecks = lab.fake_keys()
+
+test "a comparison across two orders is ready only while all of its samples are complete" {
+  with_server(() => {
+    (tess, ann, read_type) = (technician(), researcher("ann"), add_read_type())
+    dry = passed_order(ann, read_type, [("AA", 100)]).sample_ids[0]
+    wet = passed_order(ann, read_type, [("CC", 100)]).sample_ids[0]
+    path = "/comparisons/{compare(ann, [dry, wet]).int_at("id")}"
+    expect ann.get(path).int_at("held_up_by.size") == 2
+
+    first = plan(tess, read_type).id
+    expect load(tess, first, [(dry, 99), (wet, 900)]).status() == 204
+    listed = ann.get("/comparisons")
+    expect listed.json_at("items.0.is_ready") == "false"
+    expect listed.int_at("items.0.held_up_by.size") == 1
+    expect listed.int_at("items.0.held_up_by.0.id") == dry
+    expect listed.int_at("items.0.held_up_by.0.missing_reads") == 1
+
+    expect load(tess, plan(tess, read_type).id, [(dry, 1)]).status() == 204
+    expect ann.get(path).json_at("is_ready") == "true"
+
+    expect tess.post("/runs/{first}/fail", "").status() == 204
+    expect ann.post("/samples/{dry}/stop", "").status() == 204
+    shown = ann.get(path)
+    expect shown.json_at("is_ready") == "false" and shown.int_at("held_up_by.size") == 2
+    expect shown.text_at("held_up_by.0.status") == "stopped"
+  })
+}
+
+test "a comparison is of two or more of a researcher's own samples" {
+  with_server(() => {
+    (tess, ann, bo) = (technician(), researcher("ann"), researcher("bo"))
+    ids = order(ann, add_read_type(), [("AA", 1), ("CC", 1)]).sample_ids
+    expect compare(bo, ids).status() == 400
+    expect compare(ann, [ids[0]]).status() == 400
+    expect compare(ann, [ids[0], ids[0]]).status() == 400
+
+    path = "/comparisons/{compare(ann, ids).int_at("id")}"
+    expect bo.get(path).status() == 404 and bo.delete(path).status() == 404
+    expect tess.get(path).status() == 200 and tess.delete(path).status() == 404
+    expect ann.delete(path).status() == 204 and ann.get(path).status() == 404
+  })
+}
