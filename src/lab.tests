@@ -50,13 +50,17 @@ pub fn order_body(read_type: Int, samples: [(Str, Int)], name: Str = "leaf") -> 
 // An order or a run.
 pub data Placed is Json { id: Int, sample_ids: List<Int> }
 
+fn read_placed(reply: Reply) -> Placed {
+  json.try_decode<Placed>(reply.body) else panic("it was refused with {reply.status()}")
+}
+
 pub fn order(
   client: TestClient,
   read_type: Int,
   samples: [(Str, Int)],
   name: Str = "leaf",
 ) -> Placed {
-  json.decode<Placed>(client.post("/orders", order_body(read_type, samples, name)).body)
+  read_placed(client.post("/orders", order_body(read_type, samples, name)))
 }
 
 pub fn check_in(client: TestClient, passed: [Int] = [], failed: [Int] = []) -> Reply {
@@ -78,7 +82,7 @@ pub fn try_plan(client: TestClient, read_type: Int, capacity: Int = 1_000) -> Re
 }
 
 pub fn plan(client: TestClient, read_type: Int, capacity: Int = 1_000) -> Placed {
-  json.decode<Placed>(try_plan(client, read_type, capacity).body)
+  read_placed(try_plan(client, read_type, capacity))
 }
 
 pub fn count(query: Sql) -> Int {
