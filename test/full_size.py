@@ -1,0 +1,113 @@
+#!/usr/bin/env python3
+"""Sends the largest requests to two copies of the built server, which share one database.
+
+ORDERS sets the backlog, in orders of 1,000 samples.
+"""
+import json
+import os
+import subprocess
+import time
+import urllib.request
+from concurrent.futures import ThreadPoolExecutor
+
+ADMIN = "the-admin-token-for-this-script"
+PORTS = [int(os.environ["PORT"]), int(os.environ["PORT"]) + 1]
+ORDERS = int(os.environ.get("ORDERS", 8))
+MOST_READS = 10**12
+READS = MOST_READS // 2000  # so that 2,000 samples exactly fill the largest run
+slowest = {}
+
+
+def call(token, method, path, body=None, port=PORTS[0]):
+    data = None if body is None else json.dumps(body, ensure_ascii=False).encode()
+    headers = {"authorization": f"Bearer {token}", "content-type": "application/json"}
+    request = urllib.request.Request(f"http://127.0.0.1:{port}{path}", data, headers, method=method)
+    started = time.monotonic()
+    with urllib.request.urlopen(request, timeout=60) as reply:
+        text = reply.read()
+    route = method + " " + "/".join(":id" if part.isdigit() else part for part in path.split("/"))
+    slowest[route] = max(slowest.get(route, 0), time.monotonic() - started)
+    return json.loads(text) if text else None
+
+
+def wait_until_up(port):
+    for _ in range(300):
+        try:
+            return urllib.request.urlopen(f"http://127.0.0.1:{port}/healthz").close()
+        except OSError:
+            time.sleep(0.1)
+    raise SystemExit("the server didn't start")
+
+
+def tag(number):
+    """The longest tag, which only differs from the others at its very end."""
+    return "A" * 32 + "+" + "".join("ACGT"[number >> 2 * at & 3] for at in reversed(range(32)))
+
+
+def sequence(run, reads, port=PORTS[0]):
+    results = [{"sample_id": sample, "reads": reads} for sample in run["sample_ids"]]
+    call(ADMIN, "PUT", f"/runs/{run['id']}/results", {"samples": results}, port)
+
+
+def check():
+    account = call(ADMIN, "POST", "/accounts", {"name": "ann", "role": "researcher"})["id"]
+    ann = call(ADMIN, "POST", f"/accounts/{account}/token")["token"]
+    read_type = call(ADMIN, "POST", "/read-types", {"name": "2x150", "cents_per_million": 10**6})["id"]
+
+    # Orders take their tags from two sets in turn, so only two neighbors can share a run.
+    orders = []
+    for number in range(ORDERS):
+        tags = [tag(number % 2 * 1000 + at) for at in range(1000)]
+        samples = [{"name": "🌱" * 100, "tag": each, "reads_ordered": READS} for each in tags]
+        order = call(ann, "POST", "/orders", {"name": "leaf", "read_type_id": read_type, "samples": samples})
+        shown = call(ann, "GET", f"/orders/{order['id']}")["samples"]
+        assert [(each["id"], each["tag"]) for each in shown] == list(zip(order["sample_ids"], tags))
+        call(ADMIN, "POST", "/intake-checks", {"passed": order["sample_ids"]})
+        orders.append(order)
+
+    for _ in range(20):
+        call(ann, "POST", "/comparisons", {"name": "drought", "sample_ids": orders[0]["sample_ids"]})
+    listed = call(ann, "GET", "/comparisons")["items"]
+    assert [len(each["held_up_by"]) for each in listed] == [1000] * 20
+    assert call(ADMIN, "GET", f"/read-types/{read_type}/queue")["initial"]["samples"] == ORDERS * 1000
+
+    def plan(port=PORTS[0]):
+        return call(ADMIN, "POST", "/runs", {"read_type_id": read_type, "capacity": MOST_READS}, port)
+
+    with ThreadPoolExecutor() as pool:
+        runs = list(pool.map(plan, PORTS))
+        assert len({sample for run in runs for sample in run["sample_ids"]}) == 4000
+        for run in runs:
+            assert len({each["tag"] for each in call(ADMIN, "GET", f"/runs/{run['id']}")["samples"]}) == 2000
+        list(pool.map(sequence, runs, [READS - 7] * 2, PORTS))
+
+    top_up = plan()
+    assert top_up["sample_ids"] == orders[0]["sample_ids"] + orders[1]["sample_ids"]
+    sequence(top_up, MOST_READS)
+    assert call(ann, "GET", f"/orders/{orders[0]['id']}/bill")["total_cents"] == 1000 * (READS - 7)
+    assert all(each["is_ready"] for each in call(ann, "GET", "/comparisons")["items"])
+
+    call(ADMIN, "POST", f"/runs/{top_up['id']}/fail")
+    assert len(call(ann, "GET", f"/comparisons/{listed[0]['id']}")["held_up_by"]) == 1000
+    call(ADMIN, "DELETE", f"/runs/{plan()['id']}")
+
+    # The planner's worst case: a run with room left compares every waiting tag with those that are in.
+    for order in orders[1::2]:
+        call(ann, "POST", f"/samples/{order['sample_ids'][0]}/stop")
+    assert len(plan()["sample_ids"]) == 1999
+
+
+servers = [
+    subprocess.Popen([os.environ["PROGRAM"]], env={**os.environ, "PORT": str(port), "ADMIN_TOKEN": ADMIN})
+    for port in PORTS
+]
+try:
+    for port in PORTS:
+        wait_until_up(port)
+    check()
+finally:
+    for server in servers:
+        server.terminate()
+        server.wait()
+    for route, seconds in sorted(slowest.items()):
+        print(f"{seconds:6.2f} s  {route}")
