@@ -20,3 +20,24 @@
 5. A sample that's short isn't forgotten, and is never in two planned runs at once.
 6. A comparison is never called ready while one of its samples is short.
 7. No other researcher sees or changes my orders, bills or comparisons.
+
+## Other rules
+- A sample isn't run until its intake check is recorded. One that failed the check is still run.
+- An intake check can be corrected only while the sample has no planned or finished run.
+- A run takes top-ups first and then initial reads, the oldest sample first within each. Researchers
+  don't take turns, and a plan is never added to.
+- The last sample that a run takes may get only part of what it needs. The rest of an order that was
+  split like that isn't a top-up. It's charged as usual, and is run before any shortfall is topped up.
+- Tags also clash if each index of one begins like the other's for as long as both go, as `ACGT` does
+  with `ACGTAA+CC`. A tag has to be in capitals.
+- A shortfall of even one read is topped up, with no margin added, for as many runs as it takes. A
+  sample that never yields keeps its tag busy until someone stops it.
+- Stopping a sample is final. A run that's already planned for it goes ahead, and is billed as usual.
+  If it stays short, it goes on holding up its comparisons.
+- The reads in a run's results are those that passed the lab's quality filter. Results list every
+  sample of the run, and loading them again replaces them.
+- Failing a run is final, and can be done at any time. Bills and comparisons change to match, so a
+  bill is a running total and not an invoice. Taking payment is left to the lab.
+- Reads are counted toward an order oldest run first. Each line of a bill is rounded down to a cent.
+- An order keeps the price that it was placed at, and can't be edited.
+- An account can have 10,000 orders and 10,000 comparisons. A number of reads is at most a trillion.
