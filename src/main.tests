@@ -69,9 +69,8 @@ fn Model.next_run(self, capacity: Int) -> List<Place> {
       if @stopped.has(sample) or not @places(sample, :planned).is_empty() { continue }
       if places.any(place => sample_tags[place.sample] == tag) { continue }
 
-      tried = @places(sample, :good).sum(place => {
-        if place.is_top_up { place.reads } else { max(place.planned, place.reads) }
-      })
+      initial = @places(sample, :good).filter(place => not place.is_top_up)
+      tried = max(initial.sum(place => max(place.planned, place.reads)), @usable(sample))
 
       if is_top_up != (tried >= ordered) { continue }
       wanted = ordered - if is_top_up { @usable(sample) } else { tried }

@@ -77,6 +77,10 @@ fn Placement.initial_shortfall(self) -> Reads {
   if @run_state == :good and @kind == :initial { max(@planned_reads - @reads, 0) } else { 0 }
 }
 
+fn Placement.top_up_reads(self) -> Reads {
+  if @kind == :top_up { @usable_reads() } else { 0 }
+}
+
 // Initial reads and a top-up are never asked for together, since they may have different payers.
 pub fn Progress.need(self) -> Need? {
   // A sample that's short always asks for more, unless one of these three things holds it back.
@@ -98,7 +102,9 @@ pub fn Progress.need(self) -> Need? {
 
   if @status() != :waiting { return none }
   missing = @missing_reads()
-  not_yet_run = missing - @placements.sum(each => each.initial_shortfall())
+  shortfall = @placements.sum(each => each.initial_shortfall())
+  topped_up = @placements.sum(each => each.top_up_reads())
+  not_yet_run = missing - max(shortfall - topped_up, 0)
   if not_yet_run > 0 { return Need { kind: :initial, reads: not_yet_run } }
   Need { kind: :top_up, reads: missing }
 }

@@ -51,3 +51,18 @@ test "a sample that's planned or stopped asks for nothing" {
   stopped = Progress { ..order_of_100([]), is_stopped: true }
   expect stopped.status() == :stopped and stopped.need() is none
 }
+
+test "a shortfall that was topped up isn't topped up again when another run is failed" {
+  var sample = order_of_100([
+    ran(:failed, :initial, 70, 70),
+    ran(:good, :initial, 30, 10),
+    ran(:good, :top_up, 20, 20),
+  ])
+  expect sample.need() == Need { kind: :initial, reads: 70 }
+
+  // If the top-up fell short too, the rest of it is still owed.
+  sample.placements[2].reads = 15
+  expect sample.need() == Need { kind: :initial, reads: 70 }
+  sample.placements.push(ran(:good, :initial, 70, 70))
+  expect sample.need() == Need { kind: :top_up, reads: 5 }
+}
