@@ -47,6 +47,16 @@ pub spec fn good_reads(placements: [Placement]) -> Int {
   placements.filter(each => each.run_state == :good).sum(each => each.reads)
 }
 
+pub spec fn good_runs(placements: [Placement], kind: Kind) -> [Placement] {
+  placements.filter(each => each.run_state == :good and each.kind == kind)
+}
+
+// What good runs were planned to give as initial reads and didn't, less what top-ups have made up.
+pub spec fn owed_reads(placements: [Placement]) -> Int {
+  fell_short = good_runs(placements, :initial).sum(each => max(each.planned_reads - each.reads, 0))
+  max(fell_short - good_runs(placements, :top_up).sum(each => each.reads), 0)
+}
+
 pub fn Placement.usable_reads(self) -> Reads {
   if @run_state == :good { @reads } else { 0 }
 }
@@ -89,15 +99,26 @@ pub fn Progress.need(self) -> Need? {
       and @intake != :pending
       and not @is_stopped
       and not @placements.any(each => each.run_state == :planned))
-  claim if result is some(need) { good_reads(@placements) + need.reads <= @reads_ordered }
 
-  // Reads that a good run failed to give are never asked for as initial ones, to be charged for.
-  claim if result is some(need) and need.kind == :initial {
-    every each in @placements {
-      if each.run_state == :good and each.kind == :initial {
-        need.reads <= @reads_ordered - each.planned_reads
-      }
+  // It asks for all that it's missing. What's owed is a top-up, and waits for the rest to be run.
+  spec short_by = @reads_ordered - good_reads(@placements)
+  spec owed = owed_reads(@placements)
+  claim if result is some(need) {
+    match need.kind {
+      :initial => need.reads == short_by - owed
+      :top_up => need.reads == short_by and short_by <= owed
     }
+  }
+
+  // The customer is never asked twice for the same part of an order, however it was split.
+  claim if result is some(need) and need.kind == :initial {
+    good_runs(@placements, :initial).sum(each => each.planned_reads) + need.reads <= @reads_ordered
+  }
+
+  // Nothing is called a top-up until the whole order has been tried in good runs.
+  claim if result is some(need) and need.kind == :top_up {
+    good_runs(@placements, :initial).sum(each => max(each.planned_reads, each.reads))
+      >= @reads_ordered
   }
 
   if @status() != :waiting { return none }
@@ -107,4 +128,24 @@ pub fn Progress.need(self) -> Need? {
   not_yet_run = missing - max(shortfall - topped_up, 0)
   if not_yet_run > 0 { return Need { kind: :initial, reads: not_yet_run } }
   Need { kind: :top_up, reads: missing }
+}
+
+// Only the prover uses this. If runs give a waiting sample what it asks for, it's complete after
+// two at most: the rest of its order, and a top-up.
+pub fn two_full_runs_are_enough(take sample: Progress) -> Bool {
+  claim result
+
+  if sample.status() != :waiting { return true }
+  for run_id in 0..2 {
+    Need { kind, reads } = sample.need() else break
+    sample.placements.push(Placement {
+      run_id,
+      run_state: :good,
+      kind,
+      planned_reads: reads,
+      reads,
+    })
+  }
+
+  sample.status() == :complete
 }
