@@ -41,24 +41,48 @@ spec fn is_fair(due: Charge, run: Placement, intake: Intake, price: Int) -> Bool
   due.payer == :customer and due.cents == due.counted_reads * price / 1_000_000
 }
 
+// How much of an order these runs fill.
+spec fn filled_by(runs: [Placement], reads_ordered: Int) -> Int {
+  min(progress.good_reads(runs), reads_ordered)
+}
+
+// The most reads that a customer can be asked to pay for. They were ordered and delivered, and if
+// the sample didn't fail intake, not by a top-up.
+pub spec fn chargeable_reads(sample: Progress) -> Int {
+  if sample.intake == :failed { return filled_by(sample.placements, sample.reads_ordered) }
+  min(progress.good_runs(sample.placements, :initial).sum(each => each.reads), sample.reads_ordered)
+}
+
 // Returns a charge for each of the sample's placements. Runs fill the order oldest first, so any
 // surplus falls in the later ones.
 pub fn charges(sample: Progress, price: Price) -> List<Charge> {
-  spec delivered = min(progress.good_reads(sample.placements), sample.reads_ordered)
+  spec delivered = filled_by(sample.placements, sample.reads_ordered)
   claim result.size == sample.placements.size
   claim every at, due in result { is_fair(due, sample.placements[at], sample.intake, price) }
   claim result.sum(due => due.counted_reads) == delivered
+  claim every at, due in result {
+    due.counted_reads
+      == filled_by(sample.placements[..at + 1], sample.reads_ordered)
+        - filled_by(sample.placements[..at], sample.reads_ordered)
+  }
 
   // Whatever happened in the runs, nobody pays for reads that they didn't both order and get.
   claim result.sum(due => due.cents) * 1_000_000 <= delivered * price
+
+  // Nor for those that a top-up gave, unless the sample failed intake.
+  claim result.sum(due => due.cents) * 1_000_000 <= chargeable_reads(sample) * price
 
   var all_due = List<Charge>(), missing: Reads = sample.reads_ordered
   for at, placement in sample.placements {
     spec filled = sample.reads_ordered - missing
 
-    invariant filled == min(progress.good_reads(sample.placements[..at]), sample.reads_ordered)
+    invariant filled == filled_by(sample.placements[..at], sample.reads_ordered)
     invariant all_due.sum(due => due.counted_reads) == filled
     invariant all_due.sum(due => due.cents) * 1_000_000 <= filled * price
+    invariant if sample.intake != :failed {
+      all_due.sum(due => due.cents) * 1_000_000
+        <= progress.good_runs(sample.placements[..at], :initial).sum(each => each.reads) * price
+    }
 
     due = charge(placement, sample.intake, missing, price)
     missing -= due.counted_reads

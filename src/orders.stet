@@ -12,7 +12,7 @@ import ./billing { Charge, Price }
 import ./inputs { Name, Paging }
 import ./progress { Kind, PositiveReads, RunState }
 import ./read_types
-import ./samples { SampleView }
+import ./samples { Sample, SampleView }
 import ./tags { Tag }
 
 pub fn add_routes(edit router: http.Router<Text>) {
@@ -77,25 +77,57 @@ data BillLine is Json {
 
 data Bill is Json { cents_per_million: Price, total_cents: Int, lines: List<BillLine> }
 
+fn bill_lines(sample: Sample, price: Price) -> List<BillLine> {
+  // Each run has one line, with its own charge.
+  claim result.size == sample.progress.placements.size
+  claim every at, line in result {
+    run = sample.progress.placements[at]
+    line.sample_id == sample.id
+      and line.run_id == run.run_id
+      and line.run_state == run.run_state
+      and line.kind == run.kind
+  }
+
+  claim result.map(line => line.charge.value) == billing.charges(sample.progress, price)
+  claim result.sum(line => line.charge.value.cents) * 1_000_000
+    <= billing.chargeable_reads(sample.progress) * price
+
+  var lines = List<BillLine>()
+  for at, charge in billing.charges(sample.progress, price) {
+    placement = sample.progress.placements[at]
+    lines.push(BillLine {
+      sample_id: sample.id,
+      run_id: placement.run_id,
+      run_state: placement.run_state,
+      kind: placement.kind,
+      charge: format.Flat(charge),
+    })
+  }
+
+  lines
+}
+
+fn bill(ordered: [Sample], price: Price) -> Bill {
+  claim result.cents_per_million == price
+  claim result.lines == ordered.flat_map(sample => bill_lines(sample, price))
+  claim result.total_cents == result.lines.sum(line => line.charge.value.cents)
+  claim result.total_cents * 1_000_000
+    <= ordered.sum(sample => billing.chargeable_reads(sample.progress)) * price
+
+  var lines = List<BillLine>()
+  for at, sample in ordered {
+    invariant lines.sum(line => line.charge.value.cents) * 1_000_000
+      <= ordered[..at].sum(each => billing.chargeable_reads(each.progress)) * price
+
+    lines.append(bill_lines(sample, price))
+  }
+
+  Bill { cents_per_million: price, total_cents: lines.sum(line => line.charge.value.cents), lines }
+}
+
 // The bill so far, with a line for each run of each sample.
 fn show_bill(user: MaybeStaff<Text>, edit tx: Tx, id: Int) -> Bill {
   reach = access.visible(user)
   order = error.found(tx.find<Order>(reach.orders, id))
-
-  var lines = List<BillLine>()
-  for sample in samples.load(edit tx, reach, "order_id = {id}") {
-    for at, charge in billing.charges(sample.progress, order.cents_per_million) {
-      placement = sample.progress.placements[at]
-      lines.push(BillLine {
-        sample_id: sample.id,
-        run_id: placement.run_id,
-        run_state: placement.run_state,
-        kind: placement.kind,
-        charge: format.Flat(charge),
-      })
-    }
-  }
-
-  total_cents = lines.sum(line => line.charge.value.cents)
-  Bill { cents_per_million: order.cents_per_million, total_cents, lines }
+  bill(samples.load(edit tx, reach, "order_id = {id}"), order.cents_per_million)
 }
