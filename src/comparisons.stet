@@ -9,7 +9,7 @@ import server/row
 import server/verbs { Verbs }
 import ./access
 import ./inputs { Name }
-import ./progress
+import ./progress { is_short }
 import ./samples { Sample, SampleView }
 
 pub fn add_routes(edit router: http.Router<Text>) {
@@ -53,15 +53,11 @@ data ComparisonView is Json {
   held_up_by: List<SampleView>,
 }
 
-spec fn is_short(sample: Sample) -> Bool {
-  progress.good_reads(sample.progress.placements) < sample.progress.reads_ordered
-}
-
 // A stopped sample that's short still holds a comparison up, since its reads aren't there.
 fn Comparison.view(self, compared: [Sample]) -> ComparisonView {
-  claim result.is_ready == not compared.any(sample => is_short(sample))
+  claim result.is_ready == not compared.any(sample => is_short(sample.progress))
   claim result.held_up_by.map(shown => shown.id)
-    == compared.filter(sample => is_short(sample)).map(sample => sample.id)
+    == compared.filter(sample => is_short(sample.progress)).map(sample => sample.id)
 
   short = compared.filter(sample => sample.progress.status() != :complete)
   ComparisonView {

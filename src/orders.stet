@@ -56,15 +56,21 @@ fn list_orders(user: MaybeStaff<Text>, paging: Paging) -> Page<Order> {
 
 data OrderView is Json { order: format.Flat<Order>, is_complete: Bool, samples: List<SampleView> }
 
-fn show_order(user: MaybeStaff<Text>, edit tx: Tx, id: Int) -> OrderView {
-  reach = access.visible(user)
-  order = error.found(tx.find<Order>(reach.orders, id))
-  views = samples.load(edit tx, reach, "order_id = {id}").map(sample => sample.view())
+fn Order.view(take self, ordered: [Sample]) -> OrderView {
+  claim result.is_complete == not ordered.any(sample => progress.is_short(sample.progress))
+
+  views = ordered.map(sample => sample.view())
   OrderView {
-    order: format.Flat(order),
+    order: format.Flat(self),
     is_complete: views.all(view => view.status == :complete),
     samples: views,
   }
+}
+
+fn show_order(user: MaybeStaff<Text>, edit tx: Tx, id: Int) -> OrderView {
+  reach = access.visible(user)
+  order = error.found(tx.find<Order>(reach.orders, id))
+  order.view(samples.load(edit tx, reach, "order_id = {id}"))
 }
 
 data BillLine is Json {

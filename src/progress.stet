@@ -57,6 +57,18 @@ pub spec fn owed_reads(placements: [Placement]) -> Int {
   max(fell_short - good_runs(placements, :top_up).sum(each => each.reads), 0)
 }
 
+pub spec fn is_short(sample: Progress) -> Bool {
+  good_reads(sample.placements) < sample.reads_ordered
+}
+
+// A sample that's short always asks for more, unless one of these three things holds it back.
+pub spec fn is_waiting(sample: Progress) -> Bool {
+  is_short(sample)
+    and sample.intake != :pending
+    and not sample.is_stopped
+    and not sample.placements.any(each => each.run_state == :planned)
+}
+
 pub fn Placement.usable_reads(self) -> Reads {
   if @run_state == :good { @reads } else { 0 }
 }
@@ -75,7 +87,12 @@ pub fn Progress.missing_reads(self) -> Reads {
 }
 
 pub fn Progress.status(self) -> Status {
-  claim (result == :complete) == (good_reads(@placements) >= @reads_ordered)
+  claim (result == :complete) == not is_short(self)
+  claim (result == :waiting) == is_waiting(self)
+  claim (result == :planned)
+    == (is_short(self) and @placements.any(each => each.run_state == :planned))
+  claim if result == :stopped { @is_stopped }
+  claim if result == :awaiting_intake { @intake == :pending and not @is_stopped }
 
   if @missing_reads() == 0 { return :complete }
   if @placements.any(each => each.run_state == :planned) { return :planned }
@@ -93,12 +110,7 @@ fn Placement.top_up_reads(self) -> Reads {
 
 // Initial reads and a top-up are never asked for together, since they may have different payers.
 pub fn Progress.need(self) -> Need? {
-  // A sample that's short always asks for more, unless one of these three things holds it back.
-  claim (result is not none)
-    == (good_reads(@placements) < @reads_ordered
-      and @intake != :pending
-      and not @is_stopped
-      and not @placements.any(each => each.run_state == :planned))
+  claim (result is not none) == is_waiting(self)
 
   // It asks for all that it's missing. What's owed is a top-up, and waits for the rest to be run.
   spec short_by = @reads_ordered - good_reads(@placements)

@@ -73,6 +73,15 @@ pub data SampleView is Json {
 }
 
 pub fn Sample.view(self) -> SampleView {
+  claim result.id == @id and result.status == @progress.status()
+  claim result.usable_reads == progress.good_reads(@progress.placements)
+  claim result.missing_reads == max(@progress.reads_ordered - result.usable_reads, 0)
+  claim result.next_run.map(next => (next.kind, next.reads))
+    == @progress.need().map(need => (need.kind, Int(need.reads)))
+  claim if result.next_run is some(next) {
+    (next.payer == :lab) == (next.kind == :top_up and @progress.intake == :passed)
+  }
+
   SampleView {
     id: @id,
     order_id: @order_id,
