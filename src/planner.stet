@@ -17,6 +17,10 @@ spec fn grants(slot: Slot, asked: Slot) -> Bool {
     and slot.reads <= asked.reads
 }
 
+spec fn is_ahead_of(a: Slot, b: Slot) -> Bool {
+  if a.kind != b.kind { a.kind == :top_up } else { a.sample_id < b.sample_id }
+}
+
 // Takes each sample in turn unless its tag clashes with one that's in. The last one may get only
 // part of what it asks for, so that even an order that's larger than any run makes progress.
 pub fn plan(waiting: [Slot], capacity: PositiveReads) -> List<Slot> {
@@ -38,11 +42,28 @@ pub fn plan(waiting: [Slot], capacity: PositiveReads) -> List<Slot> {
     }
   }
 
+  // Nobody loses a tag or room to a sample that's behind them in the queue.
+  claim every asked in waiting {
+    result.has(asked)
+      or result.any(slot => tags.clash(slot.tag, asked.tag) and not is_ahead_of(asked, slot))
+      or not result.any(slot => is_ahead_of(asked, slot))
+  }
+
+  // Only the last sample gets less than it asked for, and only if that fills the run.
+  claim every at, slot in result {
+    waiting.has(slot) or (at == result.size - 1 and total_reads(result) == capacity)
+  }
+
   // Top-ups go first, since their customers have already waited for one run. Within a kind, the
   // sample that was ordered first does.
   queue = waiting.sorted_by(slot => (slot.kind != :top_up, slot.sample_id))
   var slots = List<Slot>(), room: Int = capacity
-  for asked in queue {
+  for at, asked in queue {
+    // While there's room, every slot is whole, and only a clash has kept a sample out.
+    invariant room == capacity - total_reads(slots)
+    invariant every i, slot in slots { waiting.has(slot) or (i == slots.size - 1 and room == 0) }
+    invariant every earlier in queue[..at] { slots.any(slot => tags.clash(slot.tag, earlier.tag)) }
+
     if room == 0 or slots.size == max_samples { break }
     if slots.any(slot => tags.clash(slot.tag, asked.tag)) { continue }
     reads = min(asked.reads, room)
