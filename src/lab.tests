@@ -89,6 +89,13 @@ pub fn count(query: Sql) -> Int {
   test_db.rows(query)[0][0]?.to_int() else panic("not a count")
 }
 
+// Sends writes straight to the scene's database, as one transaction.
+pub fn write(statements: [sql.Statement]) {
+  with db.Pool = db.new_pool(), db.Db = test_db.of_scene() {
+    db.transaction(tx => for statement in statements { tx.execute(statement) })
+  }
+}
+
 data Yield is Json { sample_id: Int, reads: Int }
 
 // Each result is a sample's id and its reads.

@@ -10,9 +10,9 @@ import server/verbs { Verbs }
 import ./access { ReadType }
 import ./inputs { Paging }
 import ./planner { Slot }
-import ./progress { Kind, PositiveReads, RunState }
+import ./progress { Kind, Need, PositiveReads, RunState }
 import ./read_types
-import ./samples
+import ./samples { Sample }
 
 pub fn add_routes(edit router: http.Router<Text>) {
   // These two read every waiting sample of a read type.
@@ -26,8 +26,26 @@ pub fn add_routes(edit router: http.Router<Text>) {
   router.change("DELETE /runs/:id", cancel_run)
 }
 
-// The condition leaves out the lab's finished work, so that it isn't loaded. `need` decides the
-// rest.
+fn requests(candidates: [Sample]) -> List<Slot> {
+  // Each sample that's waiting asks once, under its own tag, for just what it needs.
+  spec asking = candidates.filter(sample => progress.is_waiting(sample.progress))
+  claim result.size == asking.size
+  claim every at, slot in result {
+    sample = asking[at]
+    slot.sample_id == sample.id
+      and slot.tag == sample.tag
+      and sample.progress.need() == Need { kind: slot.kind, reads: slot.reads }
+  }
+
+  candidates.filter_map(sample => {
+    need = try sample.progress.need()
+    Slot { sample_id: sample.id, tag: sample.tag, kind: need.kind, reads: need.reads }
+  })
+}
+
+// The condition leaves out the lab's finished work, so that it isn't loaded. It repeats the rule
+// for usable reads where no proof can see it, so runs.tests compares it with `need` on every short
+// history.
 fn waiting(edit tx: Tx, staff: Staff<Text>, read_type_id: Int) -> List<Slot> {
   lab = access.whole_lab(staff)
   unfinished = samples.load(edit tx, lab, """
@@ -38,10 +56,7 @@ fn waiting(edit tx: Tx, staff: Staff<Text>, read_type_id: Int) -> List<Slot> {
       where placement.sample_id = sample.id and placement.run_state = 'good')
     """)
 
-  unfinished.filter_map(sample => {
-    need = try sample.progress.need()
-    Slot { sample_id: sample.id, tag: sample.tag, kind: need.kind, reads: need.reads }
-  })
+  requests(unfinished)
 }
 
 data Demand is Json { samples: Int, reads: Int }

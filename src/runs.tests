@@ -4,6 +4,7 @@ import server/scenarios
 import ./lab {
   add_read_type, check_in, order, passed_order, plan, researcher, technician, with_server,
 }
+import ./progress { Intake, Placement, Progress }
 
 with scenarios, Keys, keys.KeyChecks = lab.fake_keys()
 
@@ -58,5 +59,104 @@ test "when technicians plan at once, each sample gets one place" {
     statuses = tasks.map_index(3, i => lab.try_plan(staff[i], read_type).status())
     expect statuses.sorted() == [201, 201, 409]
     expect lab.count("select count(*) from placement") == 3
+  })
+}
+
+// ## The query for waiting samples against the proved rule
+// This is large, so that a query which let a sample off its last fraction of a percent would fail.
+const ordered = 300_000_000
+
+// No place in a run, or any place in good run `id` or failed run `id + 1`. Two of these can add up
+// to one read under the order, to exactly the order, or to more.
+fn outcomes(id: Int) -> List<List<Placement>> {
+  var all: List<List<Placement>> = [[]]
+  for (run_id, run_state) in [(id, RunState.good), (id + 1, RunState.failed)] {
+    for kind in Kind.all {
+      for reads in [0, 1, ordered - 1, ordered] {
+        all.push([Placement { run_id, run_state, kind, planned_reads: ordered / 2, reads }])
+      }
+    }
+  }
+
+  all
+}
+
+fn short_histories() -> List<Progress> {
+  planned = Placement { run_id: 5, run_state: :planned, kind: :top_up, planned_reads: 1, reads: 0 }
+  var all = [false, true].map(is_stopped => Progress {
+    reads_ordered: ordered,
+    intake: :pending,
+    is_stopped,
+  })
+
+  for placements in outcomes(1).flat_map(first => outcomes(3).map(second => first + second)) {
+    for intake in [Intake.passed, :failed] {
+      sample = Progress { reads_ordered: ordered, intake, placements }
+      all.push(sample)
+      all.push(Progress { ..sample, is_stopped: true })
+      all.push(Progress { ..sample, placements: placements + [planned] })
+    }
+  }
+
+  all
+}
+
+// Saves these as samples 1, 2 and so on of order 1, with tags that don't clash.
+fn save(histories: [Progress]) {
+  var places = List<(Int, Placement)>()
+  for at, sample in histories {
+    places.append(sample.placements.map(place => (at + 1, place)))
+  }
+
+  lab.write([
+    """
+      insert into orders (researcher_id, name, read_type_id, cents_per_million) values (1, 'all', 1, 0)
+      """,
+    """
+      insert into run (read_type_id, capacity, state)
+      select 1, 1, unnest(array['good', 'failed', 'good', 'failed', 'planned'])
+      """,
+    """
+      insert into sample (id, order_id, name, tag, reads_ordered, intake, is_stopped)
+      select id, 1, 'one', translate(id::bit(16)::text, '01', 'AC'), {ordered}, intake, is_stopped
+      from unnest({histories.map(each => each.intake.name)}::text[], {histories.map(each => each.is_stopped)}::boolean[])
+        with ordinality as given (intake, is_stopped, id)
+      """,
+    """
+      insert into placement (sample_id, tag, run_id, run_state, kind, planned_reads, reads)
+      select sample.id, tag, run_id, state, kind, planned_reads, reads
+      from unnest(
+        {places.map(((id, _)) => id)}::bigint[],
+        {places.map(((_, place)) => place.run_id)}::bigint[],
+        {places.map(((_, place)) => place.kind.name)}::text[],
+        {places.map(((_, place)) => Int(place.planned_reads))}::bigint[],
+        {places.map(((_, place)) => Int(place.reads))}::bigint[]
+      ) as given (sample_id, run_id, kind, planned_reads, reads)
+      join sample on sample.id = sample_id join run on run.id = run_id
+      """,
+  ])
+}
+
+test "whatever came of its last two runs, a sample is planned for exactly what it needs" {
+  set_time_limit(2m)
+  with_server(() => {
+    (tess, read_type, histories) = (technician(), add_read_type(), short_histories())
+    save(histories)
+    var needs = List<(Int, Kind, Int)>()
+    for at, sample in histories {
+      if sample.need() is some(need) { needs.push((at + 1, need.kind, need.reads)) }
+    }
+
+    queue = tess.get("/read-types/{read_type}/queue")
+    for kind in Kind.all {
+      reads = needs.filter(need => need.1 == kind).map(need => need.2)
+      expect not reads.is_empty()
+      expect queue.json_at(kind.name)
+        == json.encode(Demand { samples: reads.size, reads: reads.sum() })
+    }
+
+    run = tess.get("/runs/{plan(tess, read_type, progress.max_reads).id}")
+    entries = json.decode<List<Entry>>(run.json_at("samples"))
+    expect entries.map(entry => (entry.sample_id, entry.kind, entry.planned_reads)) == needs
   })
 }
