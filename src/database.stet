@@ -127,5 +127,47 @@ pub Migrations is db.Schema {
       "(select count(*) from comparison where researcher_id = new.researcher_id) <= 10000",
       message: "An account can keep at most 10,000 comparisons.",
     ),
+    // No request should be able to break the rest of these, so they have no message. The first two
+    // keep a shortfall from becoming initial reads, which the customer would pay for. They're
+    // triggers on whole statements, since db_rules checks each row, which slows a full run by half.
+    db.step(
+      "guard_initial_reads",
+      """
+        create function check_initial_reads() returns trigger language plpgsql as $$ begin
+          if exists (
+            select 1 from added join sample on sample.id = added.sample_id
+            where sample.reads_ordered < (
+              select sum(planned_reads) from placement
+              where sample_id = sample.id and kind = 'initial' and run_state <> 'failed'))
+          then raise check_violation using constraint = tg_name;
+          end if;
+          return null;
+        end $$;
+        create trigger initial_reads_fit_the_order after insert on placement
+          referencing new table as added execute function check_initial_reads();
+
+        create function refuse_write() returns trigger language plpgsql as $$ begin
+          raise check_violation using constraint = tg_name;
+        end $$;
+        create trigger a_placement_keeps_its_terms
+          before update of sample_id, kind, planned_reads on placement
+          execute function refuse_write()
+        """,
+    ),
+    // Otherwise a finished run could be canceled, and its samples' intake checks then changed.
+    db_rules.on_update(
+      "a_run_is_planned_once",
+      "run",
+      "old.state = 'planned' or new.state <> 'planned'",
+    ),
+    db_rules.on_update("an_order_is_final", "orders", "false"),
+    db_rules.on_update(
+      "a_sample_keeps_its_terms",
+      "sample",
+      """
+        (new.order_id, new.tag, new.reads_ordered) = (old.order_id, old.tag, old.reads_ordered)
+        and (new.is_stopped or not old.is_stopped)
+        """,
+    ),
   ]
 }

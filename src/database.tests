@@ -1,18 +1,16 @@
 import keys
 import sql
 import server/scenarios
-import server/test_db
 import ./lab { with_server }
 
 with scenarios, Keys, keys.KeyChecks = lab.fake_keys()
 
-// Sends a write straight to the scene's database, and returns the unique key that refused it.
+// Sends a write straight to the scene's database, and returns the key or rule that refused it.
 fn refusing_key(write: sql.Statement) -> Text? {
-  with db.Pool = db.new_pool(), db.Db = test_db.of_scene() {
-    db.transaction(tx => tx.execute(write)) catch e {
-      :duplicate(key) = e.cause else fail e
-      return key
-    }
+  lab.write([write]) catch e {
+    if e.cause == :rejected { return "{e.log_tag()}" }
+    (:duplicate(key) | :constraint(key) | :foreign_key(key)) = e.cause else fail e
+    return key
   }
 
   none
@@ -36,6 +34,49 @@ test "the database refuses a shared tag or a second plan, whatever writes to it"
       values (2, 3, 'CC', 'initial', 1)
       """)
       == "one_planned_run"
+  })
+}
+
+test "the database refuses to make a shortfall chargeable, whatever writes to it" {
+  with_server(() => {
+    (tess, read_type) = (lab.technician(), lab.add_read_type())
+    _ = lab.passed_order(lab.researcher("ann"), read_type, [("AA", 100)])
+    for _ in 0..2 {
+      expect lab.load(tess, lab.plan(tess, read_type, 40).id, [(1, 30)]).status() == 204
+    }
+
+    // Runs were planned for 80 of its reads and gave 60, so only 20 more can be initial.
+    lab.write(["insert into run (read_type_id, capacity) values (1, 100)"])
+    for (reads, refusal) in [(21, some("initial_reads_fit_the_order")), (20, none)] {
+      expect refusing_key("""
+        insert into placement (run_id, sample_id, tag, kind, planned_reads)
+        values (3, 1, 'AA', 'initial', {reads})
+        """)
+        == refusal
+    }
+
+    expect refusing_key("update placement set kind = 'initial'") == "a_placement_keeps_its_terms"
+    expect refusing_key("update placement set planned_reads = 1") == "a_placement_keeps_its_terms"
+  })
+}
+
+test "the database refuses to rewrite what was ordered or run, whatever writes to it" {
+  with_server(() => {
+    (tess, read_type) = (lab.technician(), lab.add_read_type())
+    _ = lab.passed_order(lab.researcher("ann"), read_type, [("AA", 100)])
+    expect lab.load(tess, lab.plan(tess, read_type).id, [(1, 60)]).status() == 204
+    expect tess.post("/samples/1/stop", "").status() == 204
+
+    expect refusing_key("update orders set cents_per_million = 7") == "an_order_is_final"
+    expect refusing_key("update sample set reads_ordered = 200") == "a_sample_keeps_its_terms"
+    expect refusing_key("update sample set is_stopped = false") == "a_sample_keeps_its_terms"
+    expect refusing_key("update run set state = 'planned'") == "a_run_is_planned_once"
+
+    // A placement's copies can't drift from its run and its sample.
+    expect tess.post("/runs/1/fail", "").status() == 204
+    expect refusing_key("update placement set run_state = 'good'")
+      == "placement_run_id_run_state_fkey"
+    expect refusing_key("update placement set tag = 'CC'") == "placement_sample_id_tag_fkey"
   })
 }
 
