@@ -1,0 +1,415 @@
+// The server against a plain model of the lab, which shares no code with it.
+import json { Json }
+import keys
+import random
+import server/scenarios { Reply, TestClient, kill, start }
+import ./lab { with_server }
+
+with scenarios, Keys, keys.KeyChecks = lab.fake_keys()
+
+// ## Steps
+// Some of these are equal as far as both go, and some differ only in a second index.
+const tag_pool: List<Text> = ["AC", "ACGT", "ACTT", "ACGT+TT", "ACGT+TG", "AC+T", "GG", "GG+A"]
+
+table Capacity | reads: Int {
+  tight        | 7
+  middling     | 25
+  ample        | 100
+}
+
+// Only the full price comes to whole cents.
+table Rate | cents_per_million: Int {
+  full     | 1_000_000
+  reduced  | 350_000
+  free     | 0
+}
+
+type Researcher = ann | bo
+type ReadType = paired | single
+type Intake = pending | passed | failed
+Intake is Json
+
+// This decides an order's tags and amounts, or a run's results.
+type Seed = Int where 0 <= it <= 999
+
+// This counts back from the newest run or sample.
+type Pick = Int where 0 <= it <= 11
+
+type Step =
+  | order(Researcher, ReadType, Intake, Seed)
+  | check(Pick, Bool)
+  | set_price(ReadType, Rate)
+  | plan(ReadType, Capacity)
+  | sequence(ReadType, Capacity, Seed)
+  | load(Pick, Seed)
+  | fail_run(Pick)
+  | cancel(Pick)
+  | stop(Researcher, Pick)
+  | compare(Researcher, Pick, Pick)
+  | restart
+
+// ## The model
+data Order { id: Int, owner: Researcher, read_type: ReadType, rate: Rate }
+
+data Sample {
+  id: Int,
+  order: Order,
+  tag: Text,
+  ordered: Int,
+  intake: Intake = :pending,
+  is_stopped: Bool = false,
+}
+
+type Kind = top_up | initial
+Kind is Json
+
+type State = planned | good | failed
+State is Json
+
+data Place is Json { sample_id: Int, kind: Kind, planned_reads: Int, reads: Int = 0 }
+data Run { id: Int, state: State, places: List<Place> }
+data Comparison { owner: Researcher, sample_ids: List<Int> }
+
+type Model {
+  tess: TestClient,
+  researchers: List<TestClient>,
+  read_type_ids: List<Int>,
+  rates: List<Rate> = [:full, :full],
+  orders: List<Order> = [],
+  samples: List<Sample> = [],
+  runs: List<Run> = [],
+  comparisons: List<Comparison> = [],
+}
+
+// Lines each index up in eight columns, with a dot where it has no base.
+fn in_columns(tag: Str) -> Text {
+  tag.split('+').map(index => index.pad_end(8, '.')).join("").pad_end(16, '.')
+}
+
+fn can_tell_apart(a: Str, b: Str) -> Bool {
+  (left, right) = (in_columns(a), in_columns(b))
+  for at, base in left.bytes {
+    if base != '.' and right[at] != '.' and base != right[at] { return true }
+  }
+
+  false
+}
+
+fn Model.places(self, sample: Sample, state: State) -> List<Place> {
+  @runs
+    .filter(run => run.state == state)
+    .flat_map(run => run.places.filter(place => place.sample_id == sample.id))
+}
+
+fn Model.usable(self, sample: Sample) -> Int { @places(sample, :good).sum(place => place.reads) }
+
+fn Model.status(self, sample: Sample) -> Str {
+  if @usable(sample) >= sample.ordered { return "complete" }
+  if not @places(sample, :planned).is_empty() { return "planned" }
+  if sample.is_stopped { return "stopped" }
+  if sample.intake == :pending { "awaiting_intake" } else { "waiting" }
+}
+
+fn payer(sample: Sample, kind: Kind) -> Str {
+  if kind == :top_up and sample.intake == :passed { "lab" } else { "customer" }
+}
+
+data NextRun is Json { kind: Kind, reads: Int, payer: Text }
+
+fn Model.next_run(self, sample: Sample) -> NextRun? {
+  if @status(sample) != "waiting" { return none }
+  initial = @places(sample, :good).filter(place => place.kind == :initial)
+  tried = max(initial.sum(place => max(place.planned_reads, place.reads)), @usable(sample))
+  kind = if tried < sample.ordered { Kind.initial } else { :top_up }
+  reads = sample.ordered - if kind == :initial { tried } else { @usable(sample) }
+  NextRun { kind, reads, payer: payer(sample, kind) }
+}
+
+fn Model.queue(self, read_type: ReadType, kind: Kind) -> List<(Sample, Int)> {
+  @samples.filter_map(sample => {
+    next = try @next_run(sample)
+    if sample.order.read_type != read_type or next.kind != kind { return none }
+    (sample, next.reads)
+  })
+}
+
+fn Model.next_plan(self, read_type: ReadType, capacity: Int) -> List<Place> {
+  var places = List<Place>(), tags = List<Text>()
+  for kind in [Kind.top_up, :initial] {
+    for (sample, reads) in @queue(read_type, kind) {
+      planned_reads = min(reads, capacity - places.sum(place => place.planned_reads))
+      if planned_reads == 0 or not tags.all(tag => can_tell_apart(tag, sample.tag)) { continue }
+      places.push(Place { sample_id: sample.id, kind, planned_reads })
+      tags.push(sample.tag)
+    }
+  }
+
+  places.sorted_by(place => place.sample_id)
+}
+
+data Line is Json {
+  sample_id: Int,
+  run_id: Int,
+  run_state: State,
+  kind: Kind,
+  payer: Text,
+  counted_reads: Int = 0,
+  surplus_reads: Int = 0,
+  cents: Int = 0,
+}
+
+// Goes through the reads one at a time, in the order that they came.
+fn Model.bill_lines(self, sample: Sample) -> List<Line> {
+  var lines = List<Line>(), arrived = 0
+  for run in @runs {
+    Place { kind, reads, .. } =
+      run.places.first_where(place => place.sample_id == sample.id) else continue
+    who = if run.state == :failed { "lab" } else { payer(sample, kind) }
+    var line = Line { sample_id: sample.id, run_id: run.id, run_state: run.state, kind, payer: who }
+    for _ in 0..if run.state == :good { reads } else { 0 } {
+      arrived += 1
+      if arrived <= sample.ordered { line.counted_reads += 1 } else { line.surplus_reads += 1 }
+    }
+
+    if who == "customer" {
+      line.cents = line.counted_reads * sample.order.rate.cents_per_million / 1_000_000
+    }
+
+    lines.push(line)
+  }
+
+  lines
+}
+
+// ## Taking a step on both
+fn picked(size: Int, pick: Pick) -> Int? {
+  if size == 0 { none } else { size - 1 - pick % size }
+}
+
+fn Model.order(edit self, owner: Researcher, read_type: ReadType, intake: Intake, seed: Seed) {
+  var rng = random.new(seed)
+  wanted = List.filled_by(
+    1 + rng.below(3),
+    _ => (tag_pool[rng.below(tag_pool.size)][..], [3, 10, 10, 30][rng.below(4)]),
+  )
+  placed = lab.order(@researchers[Int(owner)], @read_type_ids[Int(read_type)], wanted)
+  order = Order { id: placed.id, owner, read_type, rate: @rates[Int(read_type)] }
+  @orders.push(order)
+  for at, (tag, ordered) in wanted {
+    @samples.push(Sample { id: placed.sample_ids[at], order, tag, ordered })
+    if intake != :pending { @check(0, intake == :passed) }
+  }
+}
+
+fn Model.check(edit self, pick: Pick, has_passed: Bool) {
+  at = picked(@samples.size, pick) else return
+  (id, intake) = (@samples[at].id, if has_passed { Intake.passed } else { :failed })
+  reply = if has_passed {
+    lab.check_in(@tess, passed: [id])
+  } else {
+    lab.check_in(@tess, failed: [id])
+  }
+
+  is_refused = intake != @samples[at].intake
+    and @runs.any(run => run.places.any(place => place.sample_id == id))
+  expect reply.status() == if is_refused { 409 } else { 204 }
+  if not is_refused { @samples[at].intake = intake }
+}
+
+// Returns whether there was anything to run.
+fn Model.plan(edit self, read_type: ReadType, capacity: Capacity) -> Bool {
+  places = @next_plan(read_type, capacity.reads)
+  reply = lab.try_plan(@tess, @read_type_ids[Int(read_type)], capacity.reads)
+  expect reply.status() == if places.is_empty() { 409 } else { 201 }
+  if places.is_empty() { return false }
+
+  id = reply.int_at("id")
+  expect list_at<Place>(@tess.get("/runs/{id}"), "samples") == places
+  @runs.push(Run { id, state: :planned, places })
+  true
+}
+
+// `reads_for` is given the reads that a sample was planned for.
+fn Model.load(edit self, at: Int, reads_for: fn(Int) -> Int) {
+  edit run = @runs[at]
+  for edit place in run.places { place.reads = reads_for(place.planned_reads) }
+  results = run.places.reversed().map(place => (place.sample_id, place.reads))
+  expect lab.load(@tess, run.id, results).status() == if run.state == :failed { 409 } else { 204 }
+  if run.state != :failed { run.state = :good }
+}
+
+fn Model.load_uneven(edit self, pick: Pick, seed: Seed) {
+  at = picked(@runs.size, pick) else return
+  var rng = random.new(seed)
+  @load(
+    at,
+    planned => [0, planned / 2, planned - 1, planned, planned + 1, planned * 2][rng.below(6)],
+  )
+}
+
+fn Model.compare(edit self, owner: Researcher, picks: [Pick]) {
+  compared = picks.filter_map(pick => @samples[try picked(@samples.size, pick)])
+  sample_ids = compared.map(sample => sample.id)
+  is_valid = Set.of(sample_ids).size == 2 and compared.all(sample => sample.order.owner == owner)
+  expect lab.compare(@researchers[Int(owner)], sample_ids).status()
+    == if is_valid { 201 } else { 400 }
+  if is_valid { @comparisons.push(Comparison { owner, sample_ids }) }
+}
+
+fn Model.take_step(edit self, step: Step) {
+  match step {
+    :order(owner, read_type, intake, seed) => @order(owner, read_type, intake, seed)
+    :check(pick, has_passed) => @check(pick, has_passed)
+    :set_price(read_type, rate) => {
+      body = json.object().int("cents_per_million", rate.cents_per_million).finish()
+      expect @tess.put("/read-types/{@read_type_ids[Int(read_type)]}/price", body).status() == 204
+      @rates[Int(read_type)] = rate
+    }
+    :plan(read_type, capacity) => _ = @plan(read_type, capacity)
+    :sequence(read_type, capacity, seed) => if @plan(read_type, capacity) { @load_uneven(0, seed) }
+    :load(pick, seed) => @load_uneven(pick, seed)
+    :fail_run(pick) => if picked(@runs.size, pick) is some(at) {
+      expect @tess.post("/runs/{@runs[at].id}/fail", "").status() == 204
+      @runs[at].state = :failed
+    }
+    :cancel(pick) => if picked(@runs.size, pick) is some(at) {
+      is_planned = @runs[at].state == :planned
+      expect @tess.delete("/runs/{@runs[at].id}").status() == if is_planned { 204 } else { 409 }
+      if is_planned { @runs.remove(at) }
+    }
+    :stop(who, pick) => if picked(@samples.size, pick) is some(at) {
+      is_theirs = @samples[at].order.owner == who
+      reply = @researchers[Int(who)].post("/samples/{@samples[at].id}/stop", "")
+      expect reply.status() == if is_theirs { 204 } else { 404 }
+      if is_theirs { @samples[at].is_stopped = true }
+    }
+    :compare(owner, first, second) => @compare(owner, [first, second])
+    :restart => {
+      kill()
+      start([])
+    }
+  }
+}
+
+// ## What each person is shown
+fn list_at<T: Json + Owned>(reply: Reply, path: Str) -> List<T> {
+  json.try_decode<List<T>>(reply.json_at(path)) else panic("{path} has another shape")
+}
+
+data Shown is Json {
+  id: Int,
+  intake: Intake,
+  status: Text,
+  usable_reads: Int,
+  missing_reads: Int,
+  next_run: NextRun?,
+}
+
+data ShownComparison is Json { is_ready: Bool, held_up_by: List<Shown> }
+
+fn Model.shown(self, sample: Sample) -> Shown {
+  Shown {
+    id: sample.id,
+    intake: sample.intake,
+    status: @status(sample),
+    usable_reads: @usable(sample),
+    missing_reads: max(sample.ordered - @usable(sample), 0),
+    next_run: @next_run(sample),
+  }
+}
+
+fn Model.expect_shown_to(self, who: Researcher) {
+  client = @researchers[Int(who)]
+  own = @samples.filter(sample => sample.order.owner == who)
+  expect list_at<Shown>(client.get("/samples?limit=100"), "items")
+    == own.map(sample => @shown(sample))
+
+  for order in @orders.filter(each => each.owner == who) {
+    lines = own.filter(sample => sample.order == order).flat_map(sample => @bill_lines(sample))
+    bill = client.get("/orders/{order.id}/bill")
+    expect list_at<Line>(bill, "lines") == lines
+    expect bill.int_at("total_cents") == lines.sum(line => line.cents)
+  }
+
+  comparisons = @comparisons.filter(each => each.owner == who).map(comparison => {
+    short = own.filter(
+      sample => comparison.sample_ids.has(sample.id) and @usable(sample) < sample.ordered
+    )
+    ShownComparison { is_ready: short.is_empty(), held_up_by: short.map(sample => @shown(sample)) }
+  })
+
+  expect list_at<ShownComparison>(client.get("/comparisons?limit=20"), "items")
+    == comparisons.first_items(20)
+}
+
+fn Model.expect_all_shown(self) {
+  for who in Researcher.all { @expect_shown_to(who) }
+  for read_type in ReadType.all {
+    shown = @tess.get("/read-types/{@read_type_ids[Int(read_type)]}/queue")
+    for kind in Kind.all {
+      queue = @queue(read_type, kind)
+      expect shown.int_at("{kind.name}.samples") == queue.size
+      expect shown.int_at("{kind.name}.reads") == queue.sum(((_, reads)) => reads)
+    }
+  }
+}
+
+// Whatever has happened, runs that give what was planned leave no sample short, unless it's stopped
+// or unchecked.
+fn Model.expect_nothing_forgotten(edit self) {
+  for at in 0..@runs.size {
+    if @runs[at].state == :planned { @load(at, planned => planned) }
+  }
+
+  for read_type in ReadType.all {
+    while @plan(read_type, :ample) { @load(@runs.size - 1, planned => planned) }
+  }
+
+  for order in @orders {
+    shown = @tess.get("/orders/{order.id}")
+    ordered = @samples.filter(sample => sample.order == order)
+    for at, sample in ordered {
+      is_filled = shown.int_at("samples.{at}.usable_reads") >= sample.ordered
+      expect is_filled or sample.is_stopped or sample.intake == :pending
+    }
+
+    expect shown.json_at("is_complete")
+      == "{ordered.all(sample => @usable(sample) >= sample.ordered)}"
+  }
+}
+
+// ## Tests
+// Every history begins with these, so that even a short one has tags to clash and reads to bill.
+const opening: List<Step> = [
+  :order(:ann, :paired, :passed, 1),
+  :set_price(:paired, :reduced),
+  :order(:bo, :paired, :passed, 2),
+  :order(:ann, :paired, :failed, 3),
+  :order(:bo, :single, :passed, 4),
+]
+
+fn play(steps: [Step]) {
+  with_server(() => {
+    var model = Model {
+      tess: lab.technician(),
+      researchers: Researcher.all.map(who => lab.researcher(who.name)),
+      read_type_ids: ReadType.all.map(read_type => lab.add_read_type(read_type.name)),
+    }
+
+    for step in opening { model.take_step(step) }
+    for step in steps {
+      model.take_step(step)
+      model.expect_all_shown()
+    }
+
+    model.expect_nothing_forgotten()
+    model.expect_all_shown()
+  })
+}
+
+type Steps = List<Step> where it.size <= 20
+
+test "any short history agrees with a plain model" (steps: Steps) {
+  set_time_limit(5m)
+  play(steps)
+}
