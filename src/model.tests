@@ -413,3 +413,32 @@ test "any short history agrees with a plain model" (steps: Steps) {
   set_time_limit(5m)
   play(steps)
 }
+
+// Most steps finish a run, and most runs are tight, so that orders are split and topped up many
+// times before one of their runs is corrected or failed.
+fn random_step(edit rng: random.Rng) -> Step {
+  who = Researcher.all[rng.below(2)]
+  read_type = if rng.chance(0.75) { ReadType.paired } else { :single }
+  capacity = if rng.chance(0.5) { Capacity.tight } else { Capacity.all[rng.below(3)] }
+  (pick, seed) = (rng.below(12), rng.below(1_000))
+  match rng.below(100) {
+    0..=7 => :order(who, read_type, Intake.all[rng.below(3)], seed)
+    8..=15 => :check(pick, rng.chance(0.5))
+    16..=17 => :set_price(read_type, Rate.all[rng.below(3)])
+    18..=24 => :plan(read_type, capacity)
+    25..=36 => :load(pick, seed)
+    37..=45 => :fail_run(pick)
+    46..=49 => :cancel(pick % 3)
+    50..=52 => :stop(who, pick)
+    53..=60 => :compare(who, pick, rng.below(12))
+    61 => :restart
+    else => :sequence(read_type, capacity, seed)
+  }
+}
+
+// The seeds are fixed, since a test with a parameter would be run 200 times.
+test "long histories agree with a plain model" {
+  set_time_limit(5m)
+  var rng = random.new(each(0..6))
+  play(List.filled_by(120, _ => random_step(edit rng)))
+}
