@@ -77,3 +77,63 @@ test "a run that's failed while its results are being loaded ends up failed" {
     expect tess.get("/samples/{id}").int_at("usable_reads") == 0
   })
 }
+
+test "results that were accepted aren't lost to a cancel at the same time" {
+  with_server(() => {
+    (tess, tom, read_type) = (technician(), technician("tom"), add_read_type())
+    id = passed_order(researcher("ann"), read_type, [("AA", 100)]).sample_ids[0]
+    run = plan(tess, read_type).id
+    statuses = simulate(only: [], () => tasks.map_index(2, i => {
+      reply = if i == 0 { load(tess, run, [(id, 60)]) } else { tom.delete("/runs/{run}") }
+      reply.status()
+    }))
+
+    expect statuses == [204, 409] or statuses == [404, 204]
+    expect tess.get("/samples/{id}").json_at("next_run")
+      == if statuses[0] == 204 {
+        `{"kind":"top_up","reads":40,"payer":"lab"}`
+      } else {
+        `{"kind":"initial","reads":100,"payer":"customer"}`
+      }
+  })
+}
+
+test "a plan that's made as results arrive sees all of them or none" {
+  with_server(() => {
+    (tess, tom, read_type) = (technician(), technician("tom"), add_read_type())
+    ids = passed_order(researcher("ann"), read_type, [("AA", 100), ("CC", 100)]).sample_ids
+    run = plan(tess, read_type).id
+    replies = simulate(only: [], () => tasks.map_index(2, i => {
+      if i == 0 {
+        load(tess, run, [(ids[0], 60), (ids[1], 100)])
+      } else {
+        lab.try_plan(tom, read_type)
+      }
+    }))
+
+    expect replies[0].status() == 204
+    second = if replies[1].status() == 409 {
+      plan(tom, read_type).id
+    } else {
+      replies[1].int_at("id")
+    }
+
+    shown = tom.get("/runs/{second}")
+    expect shown.int_at("samples.size") == 1 and shown.int_at("samples.0.planned_reads") == 40
+  })
+}
+
+test "results are saved whole or not at all, whatever fails" {
+  with_server(() => {
+    (tess, read_type) = (technician(), add_read_type())
+    ids = passed_order(researcher("ann"), read_type, [("AA", 100), ("CC", 100)]).sample_ids
+    run = plan(tess, read_type).id
+    reply = simulate(() => load(tess, run, [(ids[0], 60), (ids[1], 70)]))
+
+    // A good run without its reads would have both samples topped up in full, at the lab's cost.
+    saved = lab.count("select count(*) from placement where run_state = 'good' and reads > 0")
+    untouched =
+      lab.count("select count(*) from placement where run_state = 'planned' and reads = 0")
+    expect saved == 2 or (untouched == 2 and reply.end is not :status(204))
+  })
+}
