@@ -1,7 +1,9 @@
 // Tests that find each route by themselves, and so cover any that's added.
 import keys
 import server/access_test { Customer }
-import server/scenarios
+import server/scenarios { Reply, TestClient, anonymous }
+import server/test_db
+import server/two_worlds
 import ./lab { with_server }
 
 with scenarios, Keys, keys.KeyChecks = lab.fake_keys()
@@ -35,16 +37,76 @@ fn set_up_researcher(name: Str) -> Customer {
       "POST /read-types",
       "/read-types/:id/*",
     ],
+    // A researcher could lower their own bill through any of these.
+    never_changes: [
+      ([client], "select * from placement"),
+      ([client], "select * from run"),
+      ([client], "select * from read_type"),
+      ([client], "select id, intake from sample where intake <> 'pending'"),
+      ([client, tess], "select id, role, token_hash::text from account"),
+    ],
   }
 }
 
 // This finds each route by itself, and fails if one researcher can see or change another's data.
 test "each route keeps researchers apart" {
   set_time_limit(5m)
-  access_test.run(with_server, set_up_researcher, [
-    :shared("GET /read-types"),
-    // Trying this would end the researcher's own token. accounts.tests covers it.
-    :untested("POST /accounts/:id/token"),
-    :shared_input("POST /orders", "read_type_id"),
-  ])
+  access_test.run(
+    with_server,
+    set_up_researcher,
+    [
+      :shared("GET /read-types"),
+      // Trying this would end the researcher's own token. accounts.tests covers it.
+      :untested("POST /accounts/:id/token"),
+      :shared_input("POST /orders", "read_type_id"),
+    ],
+    read_rows: test_db.rows,
+  )
+}
+
+// Ann's order shares a run with Bo's. Her samples yield `reads` each, and she compares two of them.
+fn sequence_beside_bo(
+  ann: TestClient,
+  tess: TestClient,
+  name: Str,
+  tags: [Str],
+  reads: Int,
+  has_passed: Bool,
+) -> Reply {
+  ids = lab.order(ann, 1, tags.map(tag => (tag, 2 * reads)), name).sample_ids
+  _ = if has_passed { lab.check_in(tess, passed: ids) } else { lab.check_in(tess, failed: ids) }
+  run = lab.plan(tess, 1)
+  expect run.sample_ids.size == 4
+  _ = lab.load(tess, run.id, run.sample_ids.map(id => (id, if ids.has(id) { reads } else { 60 })))
+  if not has_passed { _ = ann.post("/samples/{ids[0]}/stop", "") }
+  lab.compare(ann, ids, name)
+}
+
+// Ids are numbered across the lab, so Bo can tell that there's an order. NOTES.md says so.
+test "no reply or refusal tells Bo what Ann ordered, or how it went" {
+  set_time_limit(5m)
+  two_worlds.run(with_server, worlds => {
+    (tess, ann, bo) = (lab.technician(), lab.researcher("ann"), lab.researcher("bo"))
+    bos = lab.passed_order(bo, lab.add_read_type(), [("AA", 100), ("CC", 100)]).sample_ids
+    _ = lab.compare(bo, bos)
+    _ = worlds.secretly_either(
+      owner: ann,
+      outsiders: [bo, anonymous()],
+      () => sequence_beside_bo(ann, tess, "roots", ["GG", "TT"], 40, has_passed: true),
+      () => sequence_beside_bo(ann, tess, "petals", ["GA", "TC+A"], 7, has_passed: false),
+    )
+
+    // Bo uses a name and a tag that Ann has in only one world, and names her samples.
+    _ = bo.post("/orders", lab.order_body(1, [("GG", 1)], "roots"))
+    _ = lab.compare(bo, bos, "roots")
+    for id in 3..=4 {
+      _ = lab.compare(bo, [bos[0], id])
+      _ = bo.post("/samples/{id}/stop", "")
+    }
+
+    worlds.also_get([
+      "/samples?intake=passed", "/samples?intake=failed", "/samples?limit=2",
+      "/comparisons?limit=1",
+    ])
+  })
 }
