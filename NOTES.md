@@ -11,6 +11,11 @@
    since that can't take the bill past the price of what they ordered. They can stop the sample.
 4. **What makes samples compatible?** Here it's the same read type, and tags that can be told apart.
    Tags that differ by a single base may share a run, though some labs ask for more than that.
+5. **Are extra reads free if they cover an earlier shortfall?** Here they aren't, since no top-up was
+   run. Say an order of 100 is split into 70 and 30, and those runs give 40 and 60. It costs 100 reads.
+   Had the second run given just 30, it would have cost 70, with a free top-up.
+6. **May a researcher tell how busy the lab is?** Here they can. Ids are numbered across the lab, and
+   a sample that's left waiting shows that others took its tag or the room. Neither says whose those are.
 
 ## Rules that must always hold
 1. Two samples with the same tag never share a planned run.

@@ -55,19 +55,51 @@ same `Idempotency-Key` header is only done once, apart from making a token. NOTE
 rules, and the open questions about who pays.
 
 ## What's proved, and what isn't
-These are proved of the functions that make each decision, for any history of runs:
-- A plan never has two samples with the same tag, exceeds its capacity, or gives a sample more reads
-  than it asked for. While it has room, only a clash of tags keeps a waiting sample out.
-- A sample's usable reads are exactly those of its good runs, and it's complete exactly when they
-  reach its order. One that's short asks for more, unless it's unchecked, stopped or already planned.
-- A sample never costs more than the price of the reads that were both ordered and delivered. A
-  failed run costs nothing, and nor does a top-up of a sample that passed intake.
-- A comparison is held up by exactly those of its samples that are short.
+### Proved
+These hold of the functions that make each decision, for any history of runs:
+- **Plans.** No two samples in a plan have tags that clash, and tags clash exactly when there's no
+  base that both have and at which they differ. A plan stays within its capacity. Each sample in it
+  gets what it asked for, except that the last may get less if that fills the run.
+- **The queue.** Each waiting sample that was found asks for just what it needs. While a plan has
+  room, only a clash keeps one out. None loses its tag or its room to a sample that's behind it,
+  where top-ups go first and then the oldest.
+- **Yield.** A sample's usable reads are exactly those of its good runs. It's shown as complete
+  exactly when they reach its order, and an order is when all of its samples are. One that's short
+  asks for more, unless it's unchecked, stopped or already planned.
+- **Top-ups.** What good runs fell short by, and no top-up has made up, is asked for as a top-up. All
+  else that's missing is asked for as initial reads, and first. Those never come to more than the
+  order, together with the initial reads that its good runs were planned for. A waiting sample is
+  complete after two runs at most, if they give what it asks for.
+- **Bills.** Each run of each sample has a line, and the total is their sum. Runs fill an order oldest
+  first, and the customer pays the price for just the reads that do. A failed run costs nothing, and
+  nor does a top-up of a sample that passed intake. The payer that's shown for a next run follows the
+  same rule.
+- **Comparisons.** One is held up by exactly those of its samples that are short, and is ready only if
+  there are none.
 
-The database itself refuses a repeated tag in a run, a sample in two planned runs, a failed run that
-comes back, and a change to an intake check once the sample is in a run.
+The proofs stop at the database. They take as given the samples, runs and price that a handler loads,
+and say nothing of what it saves or of the JSON that it sends. They cover calls that return.
 
-The rest is only tested: reading and saving the rows that those functions work on, which reads count
-as a top-up, which run a surplus falls in, the order of the queue, clashes between tags of different
-lengths, adding up the bill, who may call what, and callers who act at once. Generated histories are
-compared with a plain model, and test/full_size.py sends the largest requests to two real servers.
+### Checked at run time
+Whichever route writes to it, the database refuses:
+- a repeated tag in a run, or a sample in two planned runs;
+- a plan that takes a sample's initial reads past its order, leaving out failed runs;
+- a change to a planned amount, or to whether it's initial or a top-up;
+- a failed run that comes back, or a finished run that's canceled or goes back to being planned;
+- a change to an intake check once the sample is in a run;
+- a change to an order, or to a sample's tag or amount, or a stop that's undone.
+
+### Only tested
+- **Finding the waiting samples.** That query has its own copy of the rule for usable reads, so that
+  finished work isn't loaded. src/runs.tests compares it with the proved rule on 1,736 histories,
+  which have up to two finished runs each.
+- **Loading and saving rows,** which includes keeping read types apart, the order of a sample's runs,
+  an order's price, and the queue's totals. src/model.tests compares the server with a plain model, on
+  generated histories of up to 20 steps and six of 120. They have two researchers, two read types,
+  tags of several lengths, changed prices, corrected intake checks and results, and restarts.
+- **Who may see and do what.** src/main.tests tries each route as another researcher, apart from making
+  a token, which src/accounts.tests covers. It also plays a scene twice, with different orders and
+  results for one researcher, and expects another to be sent the same replies and refusals.
+- **Callers who act at once, and faults.** Plans race each other, and results race a plan, a cancel
+  and a failing of their run, in a few orders each. Results are also loaded under simulated faults.
+- **Size.** test/full_size.py sends the largest requests to two real servers.
