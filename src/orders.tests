@@ -83,3 +83,21 @@ test "the lab pays to top up a sample that passed intake, and the customer one t
     expect ann.get("/orders/{placed.id}/bill").int_at("total_cents") == 50
   })
 }
+
+test "the lab also pays when the repeat of a failed run falls short, after an earlier top-up" {
+  with_server(() => {
+    (tess, ann, read_type) = (technician(), researcher("ann"), add_read_type())
+    placed = lab.passed_order(ann, read_type, [("AA", 100)])
+    (id, first) = (placed.sample_ids[0], plan(tess, read_type).id)
+    expect load(tess, first, [(id, 60)]).status() == 204
+    expect load(tess, plan(tess, read_type).id, [(id, 40)]).status() == 204
+    expect tess.post("/runs/{first}/fail", "").status() == 204
+
+    // The repeat is planned for all 60 reads that are missing, and gives half of them.
+    expect load(tess, plan(tess, read_type).id, [(id, 30)]).status() == 204
+    expect ann.get("/samples/{id}").json_at("next_run")
+      == `{"kind":"top_up","reads":30,"payer":"lab"}`
+    expect load(tess, plan(tess, read_type).id, [(id, 30)]).status() == 204
+    expect ann.get("/orders/{placed.id}/bill").int_at("total_cents") == 30
+  })
+}
