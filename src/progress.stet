@@ -161,3 +161,26 @@ pub fn two_full_runs_are_enough(take sample: Progress) -> Bool {
 
   sample.status() == :complete
 }
+
+// Only the prover uses this. However few reads a good run gives, nothing that it was planned for
+// comes back as initial reads, which the customer would pay for.
+pub fn a_shortfall_is_never_initial(
+  take sample: Progress,
+  planned_reads: PositiveReads,
+  reads: Reads,
+) -> Bool {
+  claim result
+
+  asked = sample.need() else return true
+  if planned_reads > asked.reads { return true }
+  sample.placements.push(Placement {
+    run_id: 0,
+    run_state: :good,
+    kind: asked.kind,
+    planned_reads,
+    reads,
+  })
+
+  next = sample.need() else return true
+  next.kind == :top_up or (asked.kind == :initial and next.reads <= asked.reads - planned_reads)
+}
