@@ -34,6 +34,8 @@
 - The last sample that a run takes may get only part of what it needs. The rest of an order that was
   split like that isn't a top-up. It's charged as usual, and is run before any shortfall is topped up.
 - A shortfall is topped up only once, even if another run of the same order is failed afterward.
+- A top-up only makes up for runs that came before it. If those are failed, its reads still count
+  toward the order, and a repeat that falls short gets a top-up of its own.
 - Tags also clash if each index of one begins like the other's for as long as both go, as `ACGT` does
   with `ACGTAA+CC`. A tag has to be in capitals.
 - A shortfall of even one read is topped up, with no margin added, for as many runs as it takes. A

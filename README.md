@@ -66,10 +66,10 @@ These hold of the functions that make each decision, for any history of runs:
 - **Yield.** A sample's usable reads are exactly those of its good runs. It's shown as complete
   exactly when they reach its order, and an order is when all of its samples are. One that's short
   asks for more, unless it's unchecked, stopped or already planned.
-- **Top-ups.** What good runs fell short by, and no top-up has made up, is asked for as a top-up. All
-  else that's missing is asked for as initial reads, and first. Those never come to more than the
-  order, together with the initial reads that its good runs were planned for. A waiting sample is
-  complete after two runs at most, if they give what it asks for.
+- **Top-ups.** What good runs fell short by, and no later top-up has made up, is asked for as a top-up.
+  All else that's missing is asked for as initial reads, and first. However few reads a good run
+  gives, what it was planned for doesn't come back as initial reads. A waiting sample is complete
+  after two runs at most, if they give what it asks for.
 - **Bills.** Each run of each sample has a line, and the total is their sum. Runs fill an order oldest
   first, and the customer pays the price for just the reads that do. A failed run costs nothing, and
   nor does a top-up of a sample that passed intake. The payer that's shown for a next run follows the

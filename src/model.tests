@@ -116,12 +116,26 @@ fn payer(sample: Sample, kind: Kind) -> Str {
 
 data NextRun is Json { kind: Kind, reads: Int, payer: Text }
 
+// Goes through the reads one at a time. Each that an initial run didn't give leaves a gap, and each
+// of a top-up's fills a gap if there's one by then.
+fn Model.gaps(self, sample: Sample) -> Int {
+  var gaps = 0
+  for place in @places(sample, :good) {
+    for number in 0..max(place.planned_reads, place.reads) {
+      has_arrived = number < place.reads
+      if place.kind == :initial and not has_arrived { gaps += 1 }
+      if place.kind == :top_up and has_arrived and gaps > 0 { gaps -= 1 }
+    }
+  }
+
+  gaps
+}
+
 fn Model.next_run(self, sample: Sample) -> NextRun? {
   if @status(sample) != "waiting" { return none }
-  initial = @places(sample, :good).filter(place => place.kind == :initial)
-  tried = max(initial.sum(place => max(place.planned_reads, place.reads)), @usable(sample))
-  kind = if tried < sample.ordered { Kind.initial } else { :top_up }
-  reads = sample.ordered - if kind == :initial { tried } else { @usable(sample) }
+  (missing, gaps) = (sample.ordered - @usable(sample), @gaps(sample))
+  kind = if gaps < missing { Kind.initial } else { :top_up }
+  reads = if kind == :initial { missing - gaps } else { missing }
   NextRun { kind, reads, payer: payer(sample, kind) }
 }
 

@@ -51,10 +51,24 @@ pub spec fn good_runs(placements: [Placement], kind: Kind) -> [Placement] {
   placements.filter(each => each.run_state == :good and each.kind == kind)
 }
 
-// What good runs were planned to give as initial reads and didn't, less what top-ups have made up.
+// What good runs were planned to give as initial reads and didn't.
+spec fn fell_short_by(placements: [Placement]) -> Int {
+  good_runs(placements, :initial).sum(each => max(each.planned_reads - each.reads, 0))
+}
+
+// What's left of that after top-ups. One can't make up for a run that came after it.
 pub spec fn owed_reads(placements: [Placement]) -> Int {
-  fell_short = good_runs(placements, :initial).sum(each => max(each.planned_reads - each.reads, 0))
-  max(fell_short - good_runs(placements, :top_up).sum(each => each.reads), 0)
+  claim 0 <= result <= fell_short_by(placements)
+  claim good_runs(placements, :initial).sum(each => each.planned_reads)
+    <= good_reads(placements) + result
+
+  last = placements.last() else return 0
+  before = owed_reads(placements[..placements.size - 1])
+  if last.run_state != :good { return before }
+  match last.kind {
+    :initial => before + max(last.planned_reads - last.reads, 0)
+    :top_up => max(before - last.reads, 0)
+  }
 }
 
 pub spec fn is_short(sample: Progress) -> Bool {
@@ -100,12 +114,24 @@ pub fn Progress.status(self) -> Status {
   if @intake == :pending { :awaiting_intake } else { :waiting }
 }
 
-fn Placement.initial_shortfall(self) -> Reads {
-  if @run_state == :good and @kind == :initial { max(@planned_reads - @reads, 0) } else { 0 }
-}
+// How much of the order has had its turn: the reads that arrived, and those that are owed.
+fn Progress.tried_reads(self) -> Int {
+  claim result == good_reads(@placements) + owed_reads(@placements)
 
-fn Placement.top_up_reads(self) -> Reads {
-  if @kind == :top_up { @usable_reads() } else { 0 }
+  var arrived = 0, tried = 0
+  for at, each in @placements {
+    invariant arrived == good_reads(@placements[..at])
+    invariant tried == arrived + owed_reads(@placements[..at])
+
+    if each.run_state != :good { continue }
+    arrived += each.reads
+    tried = match each.kind {
+      :initial => tried + max(each.planned_reads, each.reads)
+      :top_up => max(tried, arrived)
+    }
+  }
+
+  tried
 }
 
 // Initial reads and a top-up are never asked for together, since they may have different payers.
@@ -127,19 +153,15 @@ pub fn Progress.need(self) -> Need? {
     good_runs(@placements, :initial).sum(each => each.planned_reads) + need.reads <= @reads_ordered
   }
 
-  // Nothing is called a top-up until the whole order has been tried in good runs.
+  // A top-up is never for more than good runs fell short by.
   claim if result is some(need) and need.kind == :top_up {
-    good_runs(@placements, :initial).sum(each => max(each.planned_reads, each.reads))
-      >= @reads_ordered
+    need.reads <= fell_short_by(@placements)
   }
 
   if @status() != :waiting { return none }
-  missing = @missing_reads()
-  shortfall = @placements.sum(each => each.initial_shortfall())
-  topped_up = @placements.sum(each => each.top_up_reads())
-  not_yet_run = missing - max(shortfall - topped_up, 0)
+  not_yet_run = @reads_ordered - @tried_reads()
   if not_yet_run > 0 { return Need { kind: :initial, reads: not_yet_run } }
-  Need { kind: :top_up, reads: missing }
+  Need { kind: :top_up, reads: @missing_reads() }
 }
 
 // Only the prover uses this. If runs give a waiting sample what it asks for, it's complete after

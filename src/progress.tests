@@ -66,3 +66,14 @@ test "a shortfall that was topped up isn't topped up again when another run is f
   sample.placements.push(ran(:good, :initial, 70, 70))
   expect sample.need() == Need { kind: :top_up, reads: 5 }
 }
+
+test "a top-up's extra reads don't make up for a later run's shortfall" {
+  // The first run was loaded as 90 reads, and corrected after the top-up.
+  sample = order_of_100([
+    ran(:good, :initial, 70, 70),
+    ran(:good, :initial, 10, 0),
+    ran(:good, :top_up, 10, 25),
+    ran(:good, :initial, 5, 1),
+  ])
+  expect sample.need() == Need { kind: :top_up, reads: 4 }
+}
