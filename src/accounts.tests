@@ -22,3 +22,7 @@ test "a new token ends the last one" {
     expect ann.post("/accounts/2/token", "").status() == 401
   })
 }
+
+test "the token route doesn't pretend to replace ADMIN_TOKEN" {
+  with_server(() => { expect admin().post("/accounts/1/token", "").status() == 409 })
+}
