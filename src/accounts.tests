@@ -26,3 +26,20 @@ test "a new token ends the last one" {
 test "the token route doesn't pretend to replace ADMIN_TOKEN" {
   with_server(() => { expect admin().post("/accounts/1/token", "").status() == 409 })
 }
+
+test "whichever account is given tokens, each account has just one that works" {
+  with_server(() => {
+    // These are accounts 1, 2 and so on.
+    var holders = [admin()] + Role.all.map(role => lab.add_account(role.name, role.name))
+    at = each(0..holders.size)
+    for _ in 0..2 {
+      reply = admin().post("/accounts/{at + 1}/token", "")
+      if reply.status() == 201 {
+        expect holders[at].get("/read-types").status() == 401
+        holders[at] = lab.with_token("renewed", reply.text_at("token"))
+      }
+
+      for holder in holders { expect holder.get("/read-types").status() == 200 }
+    }
+  })
+}
