@@ -35,7 +35,7 @@ and admins, see everyone's.
 | Route | Who | What it does |
 |-|-|-|
 | `POST /accounts` | admin | Adds a `name` with a `role` of `researcher`, `technician` or `admin` |
-| `POST /accounts/:id/token` | admin | Gives the account a new bearer token, and ends its last one |
+| `POST /accounts/:id/token` | admin | Gives the account a new bearer token, and ends its last one. Account 1 is refused, since its token is `ADMIN_TOKEN`: change that and restart |
 | `GET /read-types` | any account | The price list |
 | `POST /read-types`, `PUT /read-types/:id/price` | staff | Adds a read type, or sets its `cents_per_million` |
 | `POST /orders` | any account | Orders up to 1,000 samples. A tag is `ACGT…`, or `ACGT…+ACGT…` for two indexes |
@@ -87,7 +87,8 @@ Whichever route writes to it, the database refuses:
 - a change to a planned amount, or to whether it's initial or a top-up;
 - a failed run that comes back, or a finished run that's canceled or goes back to being planned;
 - a change to an intake check once the sample is in a run;
-- a change to an order, or to a sample's tag or amount, or a stop that's undone.
+- a change to an order, or to a sample's tag or amount, or a stop that's undone;
+- a second token for the admin who has `ADMIN_TOKEN`.
 
 ### Only tested
 - **Finding the waiting samples.** That query has its own copy of the rule for usable reads, so that

@@ -169,5 +169,13 @@ pub Migrations is db.Schema {
         and (new.is_stopped or not old.is_stopped)
         """,
     ),
+    // The first admin signs in by a setting, which a stored token couldn't end and would outlast.
+    db.step("clear_first_admins_token", "update account set token_hash = null where id = 1"),
+    db_rules.always(
+      "first_admin_has_no_stored_token",
+      "account",
+      "account.id <> 1 or account.token_hash is null",
+      message: "That account's token is ADMIN_TOKEN. To replace it, change that setting and restart.",
+    ),
   ]
 }
