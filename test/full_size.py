@@ -97,6 +97,20 @@ def check():
     assert len(plan()["sample_ids"]) == 1999
 
 
+def check_backlog():
+    """A breeding trial of 80,000 samples, tagged from four plates, so that no run is ever full."""
+    read_type = call(ADMIN, "POST", "/read-types", {"name": "1x100", "cents_per_million": 1})["id"]
+    ids = []
+    for first in range(0, 80_000, 1000):
+        samples = [{"name": "plot", "tag": tag((first + at) % 1536), "reads_ordered": 1} for at in range(1000)]
+        order = call(ADMIN, "POST", "/orders", {"name": "trial", "read_type_id": read_type, "samples": samples})
+        call(ADMIN, "POST", "/intake-checks", {"passed": order["sample_ids"]})
+        ids += order["sample_ids"]
+
+    run = call(ADMIN, "POST", "/runs", {"read_type_id": read_type, "capacity": MOST_READS})
+    assert run["sample_ids"] == ids[:1536]
+
+
 servers = [
     subprocess.Popen([os.environ["PROGRAM"]], env={**os.environ, "PORT": str(port), "ADMIN_TOKEN": ADMIN})
     for port in PORTS
@@ -105,6 +119,7 @@ try:
     for port in PORTS:
         wait_until_up(port)
     check()
+    check_backlog()
 finally:
     for server in servers:
         server.terminate()
