@@ -21,6 +21,8 @@ spec fn is_ahead_of(a: Slot, b: Slot) -> Bool {
   if a.kind != b.kind { a.kind == :top_up } else { a.sample_id < b.sample_id }
 }
 
+fn is_taken(tag: Tag, slots: [Slot]) -> Bool { slots.any(slot => tags.clash(slot.tag, tag)) }
+
 // Takes each sample in turn unless its tag clashes with one that's in. The last one may get only
 // part of what it asks for, so that even an order that's larger than any run makes progress.
 pub fn plan(waiting: [Slot], capacity: PositiveReads) -> List<Slot> {
@@ -54,6 +56,9 @@ pub fn plan(waiting: [Slot], capacity: PositiveReads) -> List<Slot> {
     waiting.has(slot) or (at == result.size - 1 and total_reads(result) == capacity)
   }
 
+  // However many samples wait, the plan is searched at most once for each of their tags.
+  claim every tag: Tag { is_taken(tag).calls.size <= 1 }
+
   // Top-ups go first, since their customers have already waited for one run. Within a kind, the
   // sample that was ordered first does.
   queue = waiting.sorted_by(slot => (slot.kind != :top_up, slot.sample_id))
@@ -65,7 +70,7 @@ pub fn plan(waiting: [Slot], capacity: PositiveReads) -> List<Slot> {
     invariant every earlier in queue[..at] { slots.any(slot => tags.clash(slot.tag, earlier.tag)) }
 
     if room == 0 or slots.size == max_samples { break }
-    if slots.any(slot => tags.clash(slot.tag, asked.tag)) { continue }
+    if is_taken(asked.tag, slots) { continue }
     reads = min(asked.reads, room)
     slots.push(Slot { ..asked, reads })
     room -= reads
