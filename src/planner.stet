@@ -62,15 +62,22 @@ pub fn plan(waiting: [Slot], capacity: PositiveReads) -> List<Slot> {
   // Top-ups go first, since their customers have already waited for one run. Within a kind, the
   // sample that was ordered first does.
   queue = waiting.sorted_by(slot => (slot.kind != :top_up, slot.sample_id))
-  var slots = List<Slot>(), room: Int = capacity
+  var slots = List<Slot>(), room: Int = capacity, seen = Set<Tag>()
   for at, asked in queue {
     // While there's room, every slot is whole, and only a clash has kept a sample out.
     invariant room == capacity - total_reads(slots)
     invariant every i, slot in slots { waiting.has(slot) or (i == slots.size - 1 and room == 0) }
     invariant every earlier in queue[..at] { slots.any(slot => tags.clash(slot.tag, earlier.tag)) }
+    invariant every tag in seen { slots.any(slot => tags.clash(slot.tag, tag)) }
+    invariant every tag: Tag {
+      is_taken(tag).calls.size <= if seen.has(tag) { 1 } else { 0 }
+    }
 
     if room == 0 or slots.size == max_samples { break }
-    if is_taken(asked.tag, slots) { continue }
+
+    // A tag that has come up before is in the plan, or clashes with one that is.
+    is_new = seen.add(asked.tag)
+    if not is_new or is_taken(asked.tag, slots) { continue }
     reads = min(asked.reads, room)
     slots.push(Slot { ..asked, reads })
     room -= reads
