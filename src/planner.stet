@@ -56,6 +56,11 @@ pub fn plan(waiting: [Slot], capacity: PositiveReads) -> List<Slot> {
     waiting.has(slot) or (at == result.size - 1 and total_reads(result) == capacity)
   }
 
+  // A plan is in the queue's order, so the one that's cut short is behind all the others.
+  claim every i in 0..result.size {
+    every j in 0..i { not is_ahead_of(result[i], result[j]) }
+  }
+
   // However many samples wait, the plan is searched at most once for each of their tags.
   claim every tag: Tag { is_taken(tag).calls.size <= 1 }
 
@@ -68,6 +73,10 @@ pub fn plan(waiting: [Slot], capacity: PositiveReads) -> List<Slot> {
     invariant room == capacity - total_reads(slots)
     invariant every i, slot in slots { waiting.has(slot) or (i == slots.size - 1 and room == 0) }
     invariant every earlier in queue[..at] { slots.any(slot => tags.clash(slot.tag, earlier.tag)) }
+    invariant every slot in slots {
+      every later in queue[at..] { not is_ahead_of(later, slot) }
+    }
+
     invariant every tag in seen { slots.any(slot => tags.clash(slot.tag, tag)) }
     invariant every tag: Tag {
       is_taken(tag).calls.size <= if seen.has(tag) { 1 } else { 0 }
