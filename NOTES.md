@@ -16,6 +16,15 @@
    Had the second run given just 30, it would have cost 70, with a free top-up.
 6. **May a researcher tell how busy the lab is?** Here they can. Ids are numbered across the lab, and
    a sample that's left waiting shows that others took its tag or the room. Neither says whose those are.
+7. **Can a wrong intake check be put right after a run?** Here it can't, even in the customer's favor.
+   A sound sample that was recorded as failed has its top-ups billed. Allowing just failed to passed
+   would mend that, but would let a technician waive a bill.
+8. **Should top-ups ever give up?** Here they don't. A sample that yields nothing goes first in every
+   run, at the lab's cost, until someone stops it. If it asks for a whole run, nobody else gets in.
+9. **Is a failed top-up repeated for free if the run that it made up for is failed too?** Here it isn't,
+   since no good run fell short. Those reads are run again as initial ones, and charged.
+10. **How much may one account store?** Its quota of orders allows 10 million samples, or some 5 GB.
+    Nothing is ever deleted, and there's no limit on its rate of requests.
 
 ## Rules that must always hold
 1. Two samples with the same tag never share a planned run.

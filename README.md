@@ -51,8 +51,8 @@ and admins, see everyone's.
 | `GET /comparisons`, `/comparisons/:id` | owner, staff | Whether each `is_ready`, and what it's `held_up_by` |
 
 A list takes `limit`, and `after` from the last page's `next`. A write that's sent again with the
-same `Idempotency-Key` header is only done once, apart from making a token. NOTES.md has the finer
-rules, and the open questions about who pays.
+same `Idempotency-Key` header within a day is only done once, apart from making a token. NOTES.md has
+the finer rules, and the open questions about who pays.
 
 ## What's proved, and what isn't
 ### Proved
@@ -67,9 +67,9 @@ These hold of the functions that make each decision, for any history of runs:
   exactly when they reach its order, and an order is when all of its samples are. One that's short
   asks for more, unless it's unchecked, stopped or already planned.
 - **Top-ups.** What good runs fell short by, and no later top-up has made up, is asked for as a top-up.
-  All else that's missing is asked for as initial reads, and first. However few reads a good run
-  gives, what it was planned for doesn't come back as initial reads. A waiting sample is complete
-  after two runs at most, if they give what it asks for.
+  All else that's missing is asked for as initial reads, and first. So long as earlier runs stand,
+  what a good run was planned for doesn't come back as initial reads, however few it gives. A waiting
+  sample is complete after two runs at most, if they give what it asks for.
 - **Bills.** Each run of each sample has a line, and the total is their sum. Runs fill an order oldest
   first, and the customer pays the price for just the reads that do. A failed run costs nothing, and
   nor does a top-up of a sample that passed intake. The payer that's shown for a next run follows the
@@ -103,4 +103,6 @@ Whichever route writes to it, the database refuses:
   results for one researcher, and expects another to be sent the same replies and refusals.
 - **Callers who act at once, and faults.** Plans race each other, and results race a plan, a cancel
   and a failing of their run, in a few orders each. Results are also loaded under simulated faults.
-- **Size.** test/full_size.py sends the largest requests to two real servers.
+- **Size.** test/full_size.py sends the largest requests to two real servers, and plans a run from a
+  backlog of 80,000 samples. Planning slows as a read type's waiting and finished samples grow. It has
+  taken about 4 s with 300,000 waiting, or with 500,000 finished.
