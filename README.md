@@ -52,7 +52,7 @@ and admins, see everyone's.
 
 A list takes `limit`, and `after` from the last page's `next`. A write that's sent again with the
 same `Idempotency-Key` header within a day is only done once, apart from making a token. NOTES.md has
-the finer rules, and the open questions about who pays.
+the finer rules, such as who pays for what.
 
 ## What's proved, and what isn't
 ### Proved
