@@ -42,7 +42,7 @@ and admins, see everyone's.
 | `GET /orders`, `/orders/:id`, `/orders/:id/bill` | owner, staff | Orders, their samples' progress, and the bill so far |
 | `GET /samples?intake=`, `/samples/:id` | owner, staff | A `status` is `awaiting_intake`, `waiting`, `planned`, `complete` or `stopped`. A waiting sample's `next_run` says what it needs and who pays |
 | `POST /samples/:id/stop` | owner, staff | Keeps the sample out of any further run |
-| `POST /intake-checks` | staff | Records the ids that `passed` and that `failed` |
+| `POST /intake-checks` | staff | Records the ids that `passed` and that `failed`. Once a sample is in a run, only an admin can change its check, and only from failed to passed, which takes its top-ups off the bill |
 | `GET /read-types/:id/queue` | staff | How many samples and reads are waiting |
 | `POST /runs`, `DELETE /runs/:id` | staff | Plans the next run, of `capacity` reads and up to 2,000 samples, or cancels a plan |
 | `GET /runs?state=`, `/runs/:id` | staff | Runs, which are `planned`, `good` or `failed`, and their samples |
@@ -86,7 +86,8 @@ Whichever route writes to it, the database refuses:
 - a plan that takes a sample's initial reads past its order, leaving out failed runs;
 - a change to a planned amount, or to whether it's initial or a top-up;
 - a failed run that comes back, or a finished run that's canceled or goes back to being planned;
-- a change to an intake check once the sample is in a run;
+- a change to an intake check once the sample is in a run, unless it's from failed to passed, in a
+  transaction that the server has declared to be an admin's;
 - a change to an order, or to a sample's tag or amount, or a stop that's undone;
 - a second token for the admin who has `ADMIN_TOKEN`.
 

@@ -5,6 +5,7 @@ import json { Json }
 import keys
 import sql { Row }
 import server/auth
+import server/db { Tx }
 import server/http { MaybeStaff, SignedIn, Staff }
 import server/row_ids { Id }
 import server/tables
@@ -26,6 +27,14 @@ pub Admin is verbs.Caller<Text> {
   role = Int(Role.admin)
   fn admit(take by: Staff<Text>, _given: (), edit _tx: verbs.NoDatabase) -> Admin {
     Admin { staff: by }
+  }
+}
+
+// Tells the database that an admin is making this transaction. The setting ends with it, so
+// the connection's next request doesn't inherit it.
+pub fn declare_if_admin(edit tx: Tx, staff: Staff<Text>) {
+  if staff.role == Int(Role.admin) {
+    tx.execute("select set_config('lab.is_admin', 'true', true)")
   }
 }
 

@@ -177,5 +177,32 @@ pub Migrations is db.Schema {
       "account.id <> 1 or account.token_hash is null",
       message: "That account's token is ADMIN_TOKEN. To replace it, change that setting and restart.",
     ),
+    // These two replace intake_is_fixed_once_placed. Failing a sample late would charge for its
+    // top-ups, so nobody may. Passing it late waives them, so that takes access.declare_if_admin,
+    // which an older build never calls. That one's a trigger, since db_rules can't read a setting.
+    db_rules.on_update(
+      "intake_only_passes_once_placed",
+      "sample",
+      """
+        new.intake = old.intake or (old.intake = 'failed' and new.intake = 'passed')
+        or not exists (select 1 from placement where sample_id = new.id)
+        """,
+      message: "A sample's intake check can't change once the sample is in a run.",
+    ),
+    db.step(
+      "guard_late_passes",
+      """
+        create function check_late_pass() returns trigger language plpgsql as $$ begin
+          if current_setting('lab.is_admin', true) is distinct from 'true'
+            and exists (select 1 from placement where sample_id = new.id)
+          then raise check_violation using constraint = tg_name;
+          end if;
+          return null;
+        end $$;
+        create trigger a_late_pass_needs_an_admin after update of intake on sample for each row
+          when (old.intake = 'failed' and new.intake = 'passed') execute function check_late_pass()
+        """,
+    ),
+    db_rules.drop("intake_is_fixed_once_placed"),
   ]
 }

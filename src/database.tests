@@ -80,6 +80,23 @@ test "the database refuses to rewrite what was ordered or run, whatever writes t
   })
 }
 
+test "the database only lets a declared admin change a run sample's intake, and only to passed" {
+  with_server(() => {
+    (tess, read_type) = (lab.technician(), lab.add_read_type())
+    _ = lab.order(lab.researcher("ann"), read_type, [("AA", 100)])
+    expect lab.check_in(tess, failed: [1]).status() == 204
+    _ = lab.plan(tess, read_type)
+
+    expect refusing_key("update sample set intake = 'passed'") == "a_late_pass_needs_an_admin"
+    for (intake, is_refused) in [("pending", true), ("passed", false), ("failed", true)] {
+      expect refusing_key("""
+        update sample set intake = {intake} where set_config('lab.is_admin', 'true', true) = 'true'
+        """)
+        == if is_refused { some("intake_only_passes_once_placed") } else { none }
+    }
+  })
+}
+
 test "an account stops at its quotas, and others don't" {
   with_server(() => {
     (ann, bo, read_type) = (lab.researcher("ann"), lab.researcher("bo"), lab.add_read_type())

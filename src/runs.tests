@@ -36,7 +36,7 @@ test "a run leaves out samples that are unchecked, stopped or of another read ty
   })
 }
 
-test "a sample's intake check is fixed while it's in a run, and canceling the run frees it" {
+test "a passed intake check is fixed while its sample is in a run, and canceling the run frees it" {
   with_server(() => {
     (tess, ann, read_type) = (technician(), researcher("ann"), add_read_type())
     ids = passed_order(ann, read_type, [("AA", 100)]).sample_ids

@@ -134,17 +134,27 @@ fn stop(user: MaybeStaff<Text>, edit tx: Tx, id: Int) {
 type SampleIds = List<Int> where it.size <= 2_000
 data IntakeChecks is Json { passed: SampleIds = [], failed: SampleIds = [] }
 
+// Once a sample is in a run, the database only lets an admin change it, and only to passed. Bills
+// are worked out from the check as it now stands, so there's nothing else to put right.
 fn record_intake(staff: Staff<Text>, edit tx: Tx, checks: IntakeChecks) {
-  ids = checks.passed + checks.failed
-  changed = tx.execute_and_count("""
-    update {access.whole_lab(staff).samples()}
-    set intake = case when id = any({checks.passed}) then 'passed' else 'failed' end
-    where id = any({ids})
-    """)
-
+  (samples, ids) = (access.whole_lab(staff).samples(), checks.passed + checks.failed)
   error.check(
-    changed == ids.size,
+    tx.one<Int>("select count(*) from {samples} where id = any({ids})") == ids.size,
     "Each id must be a sample's, and be listed once.",
     code: "bad_samples",
   )
+
+  access.declare_if_admin(edit tx, staff)
+
+  // Unlike `execute`, this waits for the database's answer, so that a refusal can be caught.
+  _ = tx.execute_and_count("""
+    update {samples}
+    set intake = case when id = any({checks.passed}) then 'passed' else 'failed' end
+    where id = any({ids})
+    """) catch e {
+    if e.cause is not :constraint("a_late_pass_needs_an_admin") { fail e }
+    fail error.conflict(
+      "Once a sample is in a run, only an admin can correct its intake to passed."
+    )
+  }
 }

@@ -1,6 +1,9 @@
 import keys
-import server/scenarios
-import ./lab { add_read_type, check_in, order, researcher, technician, with_server }
+import server/scenarios { TestClient }
+import server/test_db
+import ./database
+import ./main
+import ./lab { add_read_type, admin, check_in, order, researcher, technician, with_server }
 
 with scenarios, Keys, keys.KeyChecks = lab.fake_keys()
 
@@ -41,5 +44,158 @@ test "a sample's researcher or the lab can stop it" {
       expect client.post("/samples/{id}/stop", "").status() == 204
       expect ann.get("/samples/{id}").text_at("status") == "stopped"
     }
+  })
+}
+
+// ## Correcting an intake check after a run
+// Ann orders 100 reads of sample 1 in order 1, at a cent a read. It's recorded as failed, and has a
+// run for each of `yields`. Returns a technician and Ann.
+fn failed_sample(yields: [Int]) -> (TestClient, TestClient) {
+  (tess, ann) = (technician(), researcher("ann"))
+  expect check_in(tess, failed: order(ann, add_read_type(), [("AA", 100)]).sample_ids).status()
+    == 204
+  for reads in yields {
+    expect lab.load(tess, lab.plan(tess, 1).id, [(1, reads)]).status() == 204
+  }
+
+  (tess, ann)
+}
+
+fn intake_and_bill(client: TestClient) -> (Text, Int) {
+  (client.get("/samples/1").text_at("intake"), client.get("/orders/1/bill").int_at("total_cents"))
+}
+
+test "an admin's correction takes a finished top-up off the bill" {
+  with_server(() => {
+    (_, ann) = failed_sample([60, 40])
+    expect intake_and_bill(ann) == ("failed", 100)
+    expect check_in(admin(), passed: [1]).status() == 204
+    expect intake_and_bill(ann) == ("passed", 60)
+
+    bill = ann.get("/orders/1/bill")
+    expect bill.text_at("lines.1.payer") == "lab"
+    expect bill.int_at("lines.1.counted_reads") == 40 and bill.int_at("lines.1.cents") == 0
+  })
+}
+
+test "a technician who tries a correction is sent to an admin, and a researcher is refused" {
+  with_server(() => {
+    (tess, ann) = failed_sample([60, 40])
+
+    // The admin's rights mustn't stay behind on the connection that the next request gets.
+    expect check_in(admin(), failed: [1]).status() == 204
+    refusal = check_in(tess, passed: [1])
+    expect refusal.status() == 409 and refusal.contains("an admin can correct")
+    expect check_in(ann, passed: [1]).status() == 403
+    expect check_in(tess, failed: [1]).status() == 204
+    expect intake_and_bill(ann) == ("failed", 100)
+  })
+}
+
+test "nobody can undo a correction, and any staff can repeat it" {
+  with_server(() => {
+    (tess, ann) = failed_sample([60, 40])
+    expect check_in(admin(), passed: [1]).status() == 204
+    for client in [admin(), tess] {
+      refusal = check_in(client, failed: [1])
+      expect refusal.status() == 409 and not refusal.contains("admin")
+    }
+
+    expect check_in(tess, passed: [1]).status() == 204
+    expect intake_and_bill(ann) == ("passed", 60)
+  })
+}
+
+test "an added admin's correction has the lab pay for the next top-up" {
+  with_server(() => {
+    (_, ann) = failed_sample([60])
+    expect ann.get("/samples/1").json_at("next_run")
+      == `{"kind":"top_up","reads":40,"payer":"customer"}`
+    expect check_in(lab.add_account("ada", "admin"), passed: [1]).status() == 204
+    expect ann.get("/samples/1").json_at("next_run") == `{"kind":"top_up","reads":40,"payer":"lab"}`
+    expect intake_and_bill(ann) == ("passed", 60)
+  })
+}
+
+test "a correction leaves a planned top-up as it is, and the lab pays for it" {
+  with_server(() => {
+    (tess, ann) = failed_sample([60])
+    run = lab.plan(tess, 1).id
+    planned = tess.get("/runs/{run}").body
+    expect check_in(admin(), passed: [1]).status() == 204
+    expect tess.get("/runs/{run}").body == planned
+
+    expect lab.load(tess, run, [(1, 50)]).status() == 204
+    bill = ann.get("/orders/1/bill")
+    expect bill.text_at("lines.1.payer") == "lab" and bill.int_at("total_cents") == 60
+    expect bill.int_at("lines.1.counted_reads") == 40 and bill.int_at("lines.1.surplus_reads") == 10
+  })
+}
+
+test "a stopped sample can be corrected, and stays stopped" {
+  with_server(() => {
+    (_, ann) = failed_sample([60, 10])
+    expect ann.post("/samples/1/stop", "").status() == 204
+    expect intake_and_bill(ann) == ("failed", 70)
+    expect check_in(admin(), passed: [1]).status() == 204
+
+    shown = ann.get("/samples/1")
+    expect shown.text_at("status") == "stopped" and shown.int_at("usable_reads") == 70
+    expect intake_and_bill(ann) == ("passed", 60)
+  })
+}
+
+test "a correction needs an admin even if the sample's only run is planned or failed" {
+  with_server(() => {
+    (tess, ann) = failed_sample([])
+    run = lab.plan(tess, 1).id
+    if each(false, true) { expect tess.post("/runs/{run}/fail", "").status() == 204 }
+    expect check_in(tess, passed: [1]).status() == 409
+    expect check_in(admin(), passed: [1]).status() == 204
+    expect intake_and_bill(ann) == ("passed", 0)
+  })
+}
+
+test "a correction isn't saved if the rest of its request is refused" {
+  with_server(() => {
+    (tess, ann, read_type) = (technician(), researcher("ann"), add_read_type())
+    _ = order(ann, read_type, [("AA", 100), ("CC", 100)])
+    expect check_in(tess, passed: [2], failed: [1]).status() == 204
+    for reads in [60, 40] {
+      expect lab.load(tess, lab.plan(tess, read_type).id, [(1, reads), (2, reads)]).status() == 204
+    }
+
+    expect intake_and_bill(ann) == ("failed", 160)
+    expect check_in(admin(), passed: [1], failed: [2]).status() == 409
+    for client in [admin(), tess] { expect check_in(client, passed: [1, 99]).status() == 400 }
+    expect intake_and_bill(ann) == ("failed", 160)
+    expect ann.get("/samples/2").text_at("intake") == "passed"
+  })
+}
+
+test "a sample that was stored before corrections were allowed can be corrected" {
+  old_rows: List<Sql> = [
+    "insert into read_type (name, cents_per_million) values ('2x150', 1000000)",
+    """
+      insert into orders (researcher_id, name, read_type_id, cents_per_million)
+      values (1, 'leaf', 1, 1000000)
+      """,
+    """
+      insert into sample (order_id, name, tag, reads_ordered, intake)
+      values (1, 'leaf', 'AA', 100, 'failed')
+      """,
+    "insert into run (read_type_id, capacity, state) values (1, 100, 'good'), (1, 100, 'good')",
+    """
+      insert into placement (run_id, run_state, sample_id, tag, kind, planned_reads, reads)
+      values (1, 'good', 1, 'AA', 'initial', 100, 60), (2, 'good', 1, 'AA', 'top_up', 40, 40)
+      """,
+  ]
+
+  // The first 18 steps end with first_admin_has_no_stored_token.
+  test_db.run(main.main, database.Migrations.steps[..18], inserts: old_rows, () => {
+    expect check_in(technician(), passed: [1]).status() == 409
+    expect intake_and_bill(admin()) == ("failed", 100)
+    expect check_in(admin(), passed: [1]).status() == 204
+    expect intake_and_bill(admin()) == ("passed", 60)
   })
 }
