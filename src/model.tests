@@ -25,6 +25,7 @@ table Rate | cents_per_million: Int {
 }
 
 type Researcher = ann | bo
+type Checker = technician | admin
 type ReadType = paired | single
 type Intake = pending | passed | failed
 Intake is Json
@@ -37,7 +38,7 @@ type Pick = Int where 0 <= it <= 11
 
 type Step =
   | order(Researcher, ReadType, Intake, Seed)
-  | check(Pick, Bool)
+  | check(Checker, Pick, Bool)
   | set_price(ReadType, Rate)
   | plan(ReadType, Capacity)
   | sequence(ReadType, Capacity, Seed)
@@ -211,20 +212,23 @@ fn Model.order(edit self, owner: Researcher, read_type: ReadType, intake: Intake
   @orders.push(order)
   for at, (tag, ordered) in wanted {
     @samples.push(Sample { id: placed.sample_ids[at], order, tag, ordered })
-    if intake != :pending { @check(0, intake == :passed) }
+    if intake != :pending { @check(:technician, 0, intake == :passed) }
   }
 }
 
-fn Model.check(edit self, pick: Pick, has_passed: Bool) {
+fn Model.check(edit self, who: Checker, pick: Pick, has_passed: Bool) {
   at = picked(@samples.size, pick) else return
   (id, intake) = (@samples[at].id, if has_passed { Intake.passed } else { :failed })
+  client = if who == :admin { lab.admin() } else { @tess }
   reply = if has_passed {
-    lab.check_in(@tess, passed: [id])
+    lab.check_in(client, passed: [id])
   } else {
-    lab.check_in(@tess, failed: [id])
+    lab.check_in(client, failed: [id])
   }
 
+  is_put_right = who == :admin and @samples[at].intake == :failed and has_passed
   is_refused = intake != @samples[at].intake
+    and not is_put_right
     and @runs.any(run => run.places.any(place => place.sample_id == id))
   expect reply.status() == if is_refused { 409 } else { 204 }
   if not is_refused { @samples[at].intake = intake }
@@ -273,7 +277,7 @@ fn Model.compare(edit self, owner: Researcher, picks: [Pick]) {
 fn Model.take_step(edit self, step: Step) {
   match step {
     :order(owner, read_type, intake, seed) => @order(owner, read_type, intake, seed)
-    :check(pick, has_passed) => @check(pick, has_passed)
+    :check(who, pick, has_passed) => @check(who, pick, has_passed)
     :set_price(read_type, rate) => {
       body = json.object().int("cents_per_million", rate.cents_per_million).finish()
       expect @tess.put("/read-types/{@read_type_ids[Int(read_type)]}/price", body).status() == 204
@@ -392,6 +396,15 @@ fn Model.expect_nothing_forgotten(edit self) {
   }
 }
 
+// Every history ends with an admin passing each sample that failed, whatever became of it.
+fn Model.put_all_right(edit self) {
+  failed = @samples.filter(sample => sample.intake == :failed).map(sample => sample.id)
+  expect lab.check_in(lab.admin(), passed: failed).status() == 204
+  for edit sample in @samples {
+    if sample.intake == :failed { sample.intake = :passed }
+  }
+}
+
 // ## Tests
 // Every history begins with these, so that even a short one has tags to clash and reads to bill.
 const opening: List<Step> = [
@@ -418,6 +431,8 @@ fn play(steps: [Step]) {
 
     model.expect_nothing_forgotten()
     model.expect_all_shown()
+    model.put_all_right()
+    model.expect_all_shown()
   })
 }
 
@@ -437,7 +452,7 @@ fn random_step(edit rng: random.Rng) -> Step {
   (pick, seed) = (rng.below(12), rng.below(1_000))
   match rng.below(100) {
     0..=7 => :order(who, read_type, Intake.all[rng.below(3)], seed)
-    8..=15 => :check(pick, rng.chance(0.5))
+    8..=15 => :check(Checker.all[seed % 2], pick, rng.chance(0.5))
     16..=17 => :set_price(read_type, Rate.all[rng.below(3)])
     18..=24 => :plan(read_type, capacity)
     25..=36 => :load(pick, seed)
