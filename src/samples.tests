@@ -1,4 +1,5 @@
 import keys
+import tasks
 import server/scenarios { TestClient }
 import server/test_db
 import ./database
@@ -197,5 +198,40 @@ test "a sample that was stored before corrections were allowed can be corrected"
     expect intake_and_bill(admin()) == ("failed", 100)
     expect check_in(admin(), passed: [1]).status() == 204
     expect intake_and_bill(admin()) == ("passed", 60)
+  })
+}
+
+test "a correction stands if results and a stale failed check arrive at the same time" {
+  with_server(() => {
+    (tess, ann) = failed_sample([60])
+    (run, ada) = (lab.plan(tess, 1).id, lab.add_account("ada", "admin"))
+    statuses = simulate(only: [], () => tasks.map_index(3, i => {
+      reply = match i {
+        0 => check_in(admin(), passed: [1])
+        1 => lab.load(tess, run, [(1, 40)])
+        else => check_in(ada, failed: [1])
+      }
+
+      reply.status()
+    }))
+
+    expect statuses == [204, 204, 204] or statuses == [204, 204, 409]
+    expect intake_and_bill(ann) == ("passed", 60)
+  })
+}
+
+test "a technician gains nothing from an admin's correction at the same time" {
+  with_server(() => {
+    (tess, ann, read_type) = (technician(), researcher("ann"), add_read_type())
+    ids = order(ann, read_type, [("AA", 100), ("CC", 100)]).sample_ids
+    expect check_in(tess, failed: ids).status() == 204
+    _ = lab.plan(tess, read_type)
+    clients = [admin(), tess]
+    statuses = simulate(only: [], () => tasks.map_index(2, i => {
+      check_in(clients[i], passed: [ids[i]]).status()
+    }))
+
+    expect statuses == [204, 409]
+    expect ids.map(id => ann.get("/samples/{id}").text_at("intake")) == ["passed", "failed"]
   })
 }
