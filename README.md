@@ -74,6 +74,9 @@ These hold of the functions that make each decision, for any history of runs:
   first, and the customer pays the price for just the reads that do. A failed run costs nothing, and
   nor does a top-up of a sample that passed intake. The payer that's shown for a next run follows the
   same rule.
+- **Corrections.** Changing a sample's intake check from failed to passed never raises what it costs.
+  Its top-ups become the lab's, and the rest of its charges stay as they were. So do its status and
+  what it asks of the next run. That no other change is allowed after a run is checked at run time.
 - **Comparisons.** One is held up by exactly those of its samples that are short, and is ready only if
   there are none.
 

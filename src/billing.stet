@@ -32,13 +32,14 @@ fn charge(placement: Placement, intake: Intake, missing: Reads, price: Price) ->
 }
 
 spec fn is_fair(due: Charge, run: Placement, intake: Intake, price: Int) -> Bool {
+  is_the_labs = run.run_state == :failed or (run.kind == :top_up and intake != :failed)
+  if (due.payer == :lab) != is_the_labs { return false }
   if run.run_state != :good {
     return due.cents == 0 and due.counted_reads == 0 and due.surplus_reads == 0
   }
 
   if due.counted_reads + due.surplus_reads != run.reads { return false }
-  if run.kind == :top_up and intake != :failed { return due.payer == :lab and due.cents == 0 }
-  due.payer == :customer and due.cents == due.counted_reads * price / 1_000_000
+  due.cents == if is_the_labs { 0 } else { due.counted_reads * price / 1_000_000 }
 }
 
 // How much of an order these runs fill.
@@ -90,4 +91,20 @@ pub fn charges(sample: Progress, price: Price) -> List<Charge> {
   }
 
   all_due
+}
+
+// The one change that an intake check can have after a run never costs the customer more.
+pub proof fn a_correction_only_waives_top_ups(sample: Progress, price: Price) {
+  require sample.intake == :failed
+
+  spec before = charges(sample, price)
+  spec after = charges(Progress { ..sample, intake: :passed }, price)
+  claim after.sum(due => due.cents) <= before.sum(due => due.cents)
+  claim every at, due in after {
+    if sample.placements[at].kind == :top_up {
+      due == Charge { ..before[at], payer: :lab, cents: 0 }
+    } else {
+      due == before[at]
+    }
+  }
 }

@@ -206,3 +206,11 @@ pub fn a_shortfall_is_never_initial(
   next = sample.need() else return true
   next.kind == :top_up or (asked.kind == :initial and next.reads <= asked.reads - planned_reads)
 }
+
+// Correcting a failed intake check changes who pays, and not what's run.
+pub proof fn a_correction_keeps_its_place(sample: Progress) {
+  require sample.intake == :failed
+
+  spec corrected = Progress { ..sample, intake: :passed }
+  claim corrected.status() == sample.status() and corrected.need() == sample.need()
+}
