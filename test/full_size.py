@@ -7,6 +7,7 @@ import json
 import os
 import subprocess
 import time
+import urllib.error
 import urllib.request
 from concurrent.futures import ThreadPoolExecutor
 
@@ -111,6 +112,37 @@ def check_backlog():
     assert run["sample_ids"] == ids[:1536]
 
 
+def check_corrections():
+    """The largest intake request, in which an admin corrects a whole run after its top-up."""
+    account = call(ADMIN, "POST", "/accounts", {"name": "tess", "role": "technician"})["id"]
+    tess = call(ADMIN, "POST", f"/accounts/{account}/token")["token"]
+    read_type = call(ADMIN, "POST", "/read-types", {"name": "1x50", "cents_per_million": 10**6})["id"]
+    orders = []
+    for first in range(0, 4000, 1000):
+        samples = [{"name": "root", "tag": tag(first + at), "reads_ordered": 100} for at in range(1000)]
+        order = call(ADMIN, "POST", "/orders", {"name": "roots", "read_type_id": read_type, "samples": samples})
+        call(tess, "POST", "/intake-checks", {"failed": order["sample_ids"]})
+        orders.append(order)
+
+    for reads in [60, 40, 60, 40]:
+        sequence(call(tess, "POST", "/runs", {"read_type_id": read_type, "capacity": MOST_READS}), reads)
+
+    def bills():
+        return [call(ADMIN, "GET", f"/orders/{order['id']}/bill")["total_cents"] for order in orders]
+
+    ids = [sample for order in orders for sample in order["sample_ids"]]
+    checks = {"passed": ids[:2000], "failed": ids[2000:]}
+    try:
+        call(tess, "POST", "/intake-checks", checks)
+        raise SystemExit("a technician corrected samples that had been run")
+    except urllib.error.HTTPError as refusal:
+        assert refusal.code == 409
+    assert bills() == [100_000] * 4
+
+    call(ADMIN, "POST", "/intake-checks", checks)
+    assert bills() == [60_000, 60_000, 100_000, 100_000]
+
+
 servers = [
     subprocess.Popen([os.environ["PROGRAM"]], env={**os.environ, "PORT": str(port), "ADMIN_TOKEN": ADMIN})
     for port in PORTS
@@ -120,6 +152,7 @@ try:
         wait_until_up(port)
     check()
     check_backlog()
+    check_corrections()
 finally:
     for server in servers:
         server.terminate()
