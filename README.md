@@ -105,8 +105,12 @@ Whichever route writes to it, the database refuses:
 - **Who may see and do what.** src/main.tests tries each route as another researcher, apart from making
   a token, which src/accounts.tests covers. It also plays a scene twice, with different orders and
   results for one researcher, and expects another to be sent the same replies and refusals.
+- **Correcting an intake check.** src/samples.tests checks that only an admin's request is declared to
+  be one, that a refused request saves nothing, and that a sample stored by the last release can be
+  corrected. The model's histories have corrections by both kinds of staff.
 - **Callers who act at once, and faults.** Plans race each other, and results race a plan, a cancel
-  and a failing of their run, in a few orders each. Results are also loaded under simulated faults.
+  and a failing of their run, in a few orders each. A correction races results and other intake
+  checks. Results are also loaded under simulated faults.
 - **Size.** test/full_size.py sends the largest requests to two real servers, and plans a run from a
   backlog of 80,000 samples. Planning slows as a read type's waiting and finished samples grow. It has
   taken about 4 s with 300,000 waiting, or with 500,000 finished.
