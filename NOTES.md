@@ -9,13 +9,22 @@ None.
 3. I never pay for more reads than I ordered, or for reads that I didn't get.
 4. I never pay for a top-up of a sample that passed intake checks, even if that was only recorded
    after the top-up was run.
-5. A sample that's short isn't forgotten, and is never in two planned runs at once.
+5. A sample that's short isn't forgotten: unless it's stopped or awaiting intake, it's planned,
+   waiting, or listed as on hold. It's never in two planned runs at once.
 6. A comparison is never called ready while one of its samples is short.
 7. No other researcher sees or changes my orders, bills or comparisons.
 8. Once my sample is in a run, no change to its intake check can raise my bill.
 9. Once a sample is in a run, only an admin can change its intake check.
+10. Changing a policy never changes my existing order's bill, or which of its samples are complete.
+11. No new plan has a held sample, or a top-up below the minimum.
 
 ## Other rules
+- A sample is complete once its usable reads are at least (100 − tolerance) percent of those ordered,
+  with no rounding. Below that it's short, in every rule here. `missing_reads` is the gap to the full
+  order even when it's complete. Failing a run or reloading results can make it short again.
+- Setting a policy replaces all of it. An order keeps the tolerance that it was placed at. The margin,
+  minimum and limit apply at once to every order, but change no run that's already planned. Later
+  top-ups may then give more reads or fewer, and those are billed as usual.
 - A sample isn't run until its intake check is recorded. One that failed the check is still run.
 - Any staff can correct an intake check while the sample has no planned or finished run, as when its
   only plan has been canceled. They can always record the result that it already has.
@@ -36,15 +45,26 @@ None.
   don't take turns, and a plan is never added to.
 - The last sample that a run takes may get only part of what it needs. The rest of an order that was
   split like that isn't a top-up. It's charged as usual, and is run before any shortfall is topped up.
+- A top-up isn't cut below the minimum. If its tag fits but less room than that is left, the plan ends
+  there, even if initial reads would fit. If the plan is then empty, that's 409 `capacity_too_small`.
 - A shortfall is topped up only once, even if another run of the same order is failed afterward.
 - A top-up only makes up for runs that came before it. If those are failed, its reads still count
   toward the order, and a repeat that falls short gets a top-up of its own.
 - Samples can share a run if they have the same read type, and tags that differ by even one base.
 - Tags also clash if each index of one begins like the other's for as long as both go, as `ACGT` does
   with `ACGTAA+CC`. A tag has to be in capitals.
-- A shortfall of even one read is topped up, with no margin added, for as many runs as it takes. A
-  sample that never yields goes first in every run, and keeps its tag and its room from others. It's
-  for staff to stop it.
+- A top-up asks for `missing_reads` plus the margin, rounded up, or for the minimum if that's more,
+  and never for over a trillion. Initial reads have no margin or minimum.
+- A sample that would be waiting for a top-up is on hold if it has had `max_top_ups` or more in good
+  runs, counting any that were cut short. Initial reads are never held. With no limit, a sample that
+  never yields goes first in every run until it's stopped.
+- A held sample has no `next_run`, isn't in the queue's totals, still holds up its comparisons, and
+  can be stopped. It waits again if the limit is raised far enough, or a failed run lowers its count.
+- Staff can release a sample that's on hold, and any other is 409. Whatever the limit, it then isn't
+  held until it has one more good top-up than it had when released. It takes its usual place in the
+  queue, with the usual payer.
+- A release goes by that count alone. So a canceled or failed run doesn't use it up, and it applies
+  again if the count falls back because any of the sample's top-ups is failed later.
 - Stopping a sample is final. A run that's already planned for it goes ahead, and is billed as usual.
   If it stays short, it goes on holding up its comparisons.
 - The reads in a run's results are those that passed the lab's quality filter. Results list every
