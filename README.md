@@ -36,8 +36,9 @@ and admins, see everyone's.
 |-|-|-|
 | `POST /accounts` | admin | Adds a `name` with a `role` of `researcher`, `technician` or `admin` |
 | `POST /accounts/:id/token` | admin | Gives the account a new bearer token, and ends its last one. Account 1 is refused, since its token is `ADMIN_TOKEN`: change that and restart |
-| `GET /read-types` | any account | The price list |
+| `GET /read-types` | any account | The price list, with each read type's top-up policy |
 | `POST /read-types`, `PUT /read-types/:id/price` | staff | Adds a read type, or sets its `cents_per_million` |
+| `PUT /read-types/:id/top-up-policy` | staff | Sets `tolerance_percent` (0 to 20), `margin_percent` (0 to 200), `min_top_up_reads` (1 to a trillion) and `max_top_ups` (0 to 100, or null for no limit). One that's left out takes its default, which is 0, 0, 1 and null |
 | `POST /orders` | any account | Orders up to 1,000 samples. A tag is `ACGT…`, or `ACGT…+ACGT…` for two indexes |
 | `GET /orders`, `/orders/:id`, `/orders/:id/bill` | owner, staff | Orders, their samples' progress, and the bill so far |
 | `GET /samples?intake=`, `/samples/:id` | owner, staff | A `status` is `awaiting_intake`, `waiting`, `planned`, `complete` or `stopped`. A waiting sample's `next_run` says what it needs and who pays |

@@ -1,6 +1,7 @@
 // Who is calling, and which rows they may reach. A statement takes each table from one of these
 // functions, and the library adds the owner's condition, so a handler can't forget it.
 
+import format
 import json { Json }
 import keys
 import sql { Row }
@@ -11,6 +12,7 @@ import server/row_ids { Id }
 import server/tables
 import server/verbs
 import ./billing { Price }
+import ./policies { Policy }
 
 // ## Callers
 
@@ -73,7 +75,13 @@ pub fn accounts(admin: Admin) -> sql.Writable<Accounts, sql.Everyone> {
 }
 
 pub type ReadTypes {}
-pub data ReadType is Json, Row { id: Id<ReadTypes>, name: Text, cents_per_million: Price }
+
+pub data ReadType is Json, Row {
+  id: Id<ReadTypes>,
+  name: Text,
+  cents_per_million: Price,
+  policy: format.Flat<Policy>,
+}
 
 ReadTypes is tables.Unowned {
   name = "read_type"

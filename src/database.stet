@@ -204,5 +204,15 @@ pub Migrations is db.Schema {
         """,
     ),
     db_rules.drop("intake_is_fixed_once_placed"),
+    db.step(
+      "add_top_up_policy",
+      """
+        alter table read_type
+          add tolerance_percent bigint not null default 0 check (tolerance_percent between 0 and 20),
+          add margin_percent bigint not null default 0 check (margin_percent between 0 and 200),
+          add min_top_up_reads bigint not null default 1 check (min_top_up_reads > 0),
+          add max_top_ups bigint check (max_top_ups between 0 and 100)
+        """,
+    ),
   ]
 }

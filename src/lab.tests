@@ -39,6 +39,13 @@ pub fn add_read_type(name: Str = "2x150") -> Int {
   admin().post("/read-types", body).int_at("id")
 }
 
+pub const usual_policy: Str =
+  `{"tolerance_percent":5,"margin_percent":25,"min_top_up_reads":20,"max_top_ups":2}`
+
+pub fn set_policy(client: TestClient, read_type: Int, body: Str = usual_policy) -> Reply {
+  client.put("/read-types/{read_type}/top-up-policy", body)
+}
+
 data NewSample is Json { name: Text, tag: Text, reads_ordered: Int }
 
 // Each sample is a tag and a number of reads.

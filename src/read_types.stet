@@ -8,11 +8,13 @@ import server/verbs { Verbs }
 import ./access { ReadType }
 import ./billing { Price }
 import ./inputs { Name, Paging }
+import ./policies { Policy }
 
 pub fn add_routes(edit router: http.Router<Text>) {
   router.read("GET /read-types", list_read_types)
   router.change("POST /read-types", add_read_type)
   router.change("PUT /read-types/:id/price", set_price)
+  router.change("PUT /read-types/:id/top-up-policy", set_policy)
 }
 
 // Finds the read type in a body's `read_type_id`, or fails with 400.
@@ -44,6 +46,15 @@ data NewPrice is Json { cents_per_million: Price }
 fn set_price(staff: Staff<Text>, edit tx: Tx, id: Int, new: NewPrice) {
   tx.must_change("""
     update {access.read_types_for_staff(staff)} set cents_per_million = {new.cents_per_million}
+    where id = {id}
+    """)
+}
+
+fn set_policy(staff: Staff<Text>, edit tx: Tx, id: Int, new: Policy) {
+  tx.must_change("""
+    update {access.read_types_for_staff(staff)}
+    set tolerance_percent = {new.tolerance_percent}, margin_percent = {new.margin_percent},
+      min_top_up_reads = {new.min_top_up_reads}, max_top_ups = {new.max_top_ups}
     where id = {id}
     """)
 }
