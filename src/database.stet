@@ -214,5 +214,12 @@ pub Migrations is db.Schema {
           add max_top_ups bigint check (max_top_ups between 0 and 100)
         """,
     ),
+    db.step(
+      "add_order_tolerance",
+      """
+        alter table orders
+          add tolerance_percent bigint not null default 0 check (tolerance_percent between 0 and 20)
+        """,
+    ),
   ]
 }

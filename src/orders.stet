@@ -10,6 +10,7 @@ import server/verbs { Verbs }
 import ./access
 import ./billing { Charge, Price }
 import ./inputs { Name, Paging }
+import ./policies { Tolerance }
 import ./progress { Kind, PositiveReads, RunState }
 import ./read_types
 import ./samples { Sample, SampleView }
@@ -30,9 +31,10 @@ data Placed is Json { id: Int, sample_ids: List<Int> }
 // An order's samples may share a tag. They then go in different runs.
 fn place_order(caller: SignedIn<Text>, edit tx: Tx, new: NewOrder) -> Created<Placed> {
   read_type = read_types.named_in_body(edit tx, new.read_type_id)
+  tolerance = read_type.policy.value.tolerance_percent
   id = row.required(tx.execute_one<Int>("""
-    insert into {access.own_orders(caller)} (name, read_type_id, cents_per_million)
-    values ({new.name}, {new.read_type_id}, {read_type.cents_per_million}) returning id
+    insert into {access.own_orders(caller)} (name, read_type_id, cents_per_million, tolerance_percent)
+    values ({new.name}, {new.read_type_id}, {read_type.cents_per_million}, {tolerance}) returning id
     """))
 
   own_samples = access.own(caller).samples()
@@ -47,6 +49,7 @@ data Order is Json, Row {
   name: Text,
   read_type_id: Int,
   cents_per_million: Price,
+  tolerance_percent: Tolerance,
   placed_at: Moment,
 }
 

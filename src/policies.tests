@@ -54,3 +54,51 @@ test "a policy that's refused changes nothing" {
     expect shown_policy(ann) == "5 25 20 2"
   })
 }
+
+// ## Tolerance
+// Plans a run of read type 1, and loads these reads for its samples. Returns the run's id.
+fn sequence(tess: TestClient, reads: [Int], capacity: Int = 1_000) -> Int {
+  run = lab.plan(tess, 1, capacity)
+  expect run.sample_ids.size == reads.size
+  results = List.filled_by(reads.size, at => (run.sample_ids[at], reads[at]))
+  expect lab.load(tess, run.id, results).status() == 204
+  run.id
+}
+
+// A sample's status and missing reads, and any next run's kind, reads and payer.
+fn state(client: TestClient, id: Int = 1) -> Text {
+  shown = client.get("/samples/{id}")
+  summary = "{shown.text_at("status")}, {shown.int_at("missing_reads")} missing"
+  if not shown.contains("next_run") { return summary }
+  (kind, payer) = (shown.text_at("next_run.kind"), shown.text_at("next_run.payer"))
+  "{summary}: {kind} of {shown.int_at("next_run.reads")}, {payer} pays"
+}
+
+fn bill(client: TestClient, order: Int = 1) -> Int {
+  client.get("/orders/{order}/bill").int_at("total_cents")
+}
+
+test "an order within its tolerance is complete, until its results are reloaded" {
+  with_server(() => {
+    (tess, ann) = (technician(), researcher("ann"))
+    expect set_policy(tess, add_read_type(), `{"tolerance_percent":5}`).status() == 204
+    _ = lab.passed_order(ann, 1, [("AA", 100), ("CC", 100)])
+    expect lab.compare(ann, [1, 2]).status() == 201
+    run = sequence(tess, [95, 100])
+
+    // The order keeps its own tolerance, whichever way the policy's goes.
+    expect set_policy(tess, 1, `{}`).status() == 204
+    expect state(ann) == "complete, 5 missing" and bill(ann) == 195
+    expect ann.get("/orders").int_at("items.0.tolerance_percent") == 5
+    expect ann.get("/orders/1").json_at("is_complete") == "true"
+    expect ann.get("/comparisons/1").json_at("is_ready") == "true"
+    expect lab.try_plan(tess, 1).text_at("code") == "nothing_to_run"
+
+    expect set_policy(tess, 1, `{"tolerance_percent":20}`).status() == 204
+    expect lab.load(tess, run, [(1, 94), (2, 100)]).status() == 204
+    expect state(ann) == "waiting, 6 missing: top_up of 6, lab pays"
+    expect ann.get("/orders/1").json_at("is_complete") == "false"
+    expect ann.get("/comparisons/1").int_at("held_up_by.0.id") == 1
+    expect lab.plan(tess, 1).sample_ids == [1]
+  })
+}

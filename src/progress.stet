@@ -2,6 +2,7 @@
 // the sample's runs each time, so there's no stored total to put right when a run is failed later.
 import json { Json }
 import sql { Row }
+import ./policies { Tolerance }
 
 // A trillion is many times what the largest sequencer gives in a run.
 pub const max_reads = 1_000_000_000_000
@@ -31,6 +32,7 @@ pub data Placement is Row {
 
 pub data Progress {
   reads_ordered: PositiveReads,
+  tolerance_percent: Tolerance = 0,  // its order's
   intake: Intake,
   is_stopped: Bool = false,
   placements: List<Placement> = [],  // oldest first
@@ -72,7 +74,7 @@ pub spec fn owed_reads(placements: [Placement]) -> Int {
 }
 
 pub spec fn is_short(sample: Progress) -> Bool {
-  good_reads(sample.placements) < sample.reads_ordered
+  100 * good_reads(sample.placements) < (100 - sample.tolerance_percent) * sample.reads_ordered
 }
 
 // A sample that's short always asks for more, unless one of these three things holds it back.
@@ -94,6 +96,7 @@ pub fn Progress.usable_reads(self) -> Int {
   @placements.sum(each => each.usable_reads())
 }
 
+// This is the gap to the full order, so a complete sample may have one too.
 pub fn Progress.missing_reads(self) -> Reads {
   claim result == max(@reads_ordered - good_reads(@placements), 0)
 
@@ -108,7 +111,7 @@ pub fn Progress.status(self) -> Status {
   claim if result == :stopped { @is_stopped }
   claim if result == :awaiting_intake { @intake == :pending and not @is_stopped }
 
-  if @missing_reads() == 0 { return :complete }
+  if 100 * @missing_reads() <= @tolerance_percent * @reads_ordered { return :complete }
   if @placements.any(each => each.run_state == :planned) { return :planned }
   if @is_stopped { return :stopped }
   if @intake == :pending { :awaiting_intake } else { :waiting }

@@ -77,3 +77,27 @@ test "a top-up's extra reads don't make up for a later run's shortfall" {
   ])
   expect sample.need() == Need { kind: :top_up, reads: 4 }
 }
+
+test "a sample is complete within its tolerance, which isn't rounded" {
+  most = max_reads
+  for (reads_ordered, tolerance_percent, enough) in [
+    (100, 5, 95),
+    (101, 5, 96),
+    (19, 5, 19),
+    (20, 5, 19),
+    (1, 20, 1),
+    (most, 20, most / 5 * 4),
+    (most - 1, 1, most / 100 * 99),
+  ] {
+    var sample = Progress { reads_ordered, tolerance_percent, intake: :passed }
+    sample.placements.push(ran(:good, :initial, reads_ordered, enough))
+    expect sample.status() == :complete and sample.missing_reads() == reads_ordered - enough
+    sample.placements[0].reads -= 1
+    expect sample.need() == Need { kind: :top_up, reads: reads_ordered - enough + 1 }
+  }
+}
+
+test "the rest of a split order isn't run once the sample is within its tolerance" {
+  sample = Progress { ..order_of_100([ran(:good, :initial, 70, 95)]), tolerance_percent: 5 }
+  expect sample.status() == :complete and sample.need() is none
+}

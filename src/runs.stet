@@ -44,16 +44,18 @@ fn requests(candidates: [Sample]) -> List<Slot> {
 }
 
 // The condition leaves out the lab's finished work, so that it isn't loaded. It repeats the rule
-// for usable reads where no proof can see it, so runs.tests compares it with `need` on every short
+// for being short where no proof can see it, so runs.tests compares it with `need` on every short
 // history.
 fn waiting(edit tx: Tx, staff: Staff<Text>, read_type_id: Int) -> List<Slot> {
   lab = access.whole_lab(staff)
   unfinished = samples.load(edit tx, lab, """
     intake <> 'pending' and not is_stopped
-    and order_id in (select orders.id from {lab.orders} where orders.read_type_id = {read_type_id})
-    and reads_ordered > (
-      select coalesce(sum(placement.reads), 0) from {lab.placements()}
-      where placement.sample_id = sample.id and placement.run_state = 'good')
+    and exists (
+      select 1 from {lab.orders}
+      where orders.id = sample.order_id and orders.read_type_id = {read_type_id}
+      and (100 - orders.tolerance_percent) * sample.reads_ordered > 100 * (
+        select coalesce(sum(placement.reads), 0) from {lab.placements()}
+        where placement.sample_id = sample.id and placement.run_state = 'good'))
     """)
 
   requests(unfinished)

@@ -4,6 +4,7 @@ import server/scenarios
 import ./lab {
   add_read_type, check_in, order, passed_order, plan, researcher, technician, with_server,
 }
+import ./policies { Tolerance }
 import ./progress { Intake, Placement, Progress }
 
 with scenarios, Keys, keys.KeyChecks = lab.fake_keys()
@@ -67,12 +68,12 @@ test "when technicians plan at once, each sample gets one place" {
 const ordered = 300_000_000
 
 // No place in a run, or any place in good run `id` or failed run `id + 1`. Two of these can add up
-// to one read under the order, to exactly the order, or to more.
-fn outcomes(id: Int) -> List<List<Placement>> {
+// to one read under what's enough, to exactly that, or to more.
+fn outcomes(id: Int, enough: Int) -> List<List<Placement>> {
   var all: List<List<Placement>> = [[]]
   for (run_id, run_state) in [(id, RunState.good), (id + 1, RunState.failed)] {
     for kind in Kind.all {
-      for reads in [0, 1, ordered - 1, ordered] {
+      for reads in [0, 1, enough - 1, enough] {
         all.push([Placement { run_id, run_state, kind, planned_reads: ordered / 2, reads }])
       }
     }
@@ -81,17 +82,20 @@ fn outcomes(id: Int) -> List<List<Placement>> {
   all
 }
 
-fn short_histories() -> List<Progress> {
+fn short_histories(tolerance_percent: Tolerance) -> List<Progress> {
+  enough = ordered / 100 * (100 - tolerance_percent)
   planned = Placement { run_id: 5, run_state: :planned, kind: :top_up, planned_reads: 1, reads: 0 }
   var all = [false, true].map(is_stopped => Progress {
     reads_ordered: ordered,
+    tolerance_percent,
     intake: :pending,
     is_stopped,
   })
 
-  for placements in outcomes(1).flat_map(first => outcomes(3).map(second => first + second)) {
+  (firsts, seconds) = (outcomes(1, enough), outcomes(3, enough))
+  for placements in firsts.flat_map(first => seconds.map(second => first + second)) {
     for intake in [Intake.passed, :failed] {
-      sample = Progress { reads_ordered: ordered, intake, placements }
+      sample = Progress { reads_ordered: ordered, tolerance_percent, intake, placements }
       all.push(sample)
       all.push(Progress { ..sample, is_stopped: true })
       all.push(Progress { ..sample, placements: placements + [planned] })
@@ -110,7 +114,8 @@ fn save(histories: [Progress]) {
 
   lab.write([
     """
-      insert into orders (researcher_id, name, read_type_id, cents_per_million) values (1, 'all', 1, 0)
+      insert into orders (researcher_id, name, read_type_id, cents_per_million, tolerance_percent)
+      values (1, 'all', 1, 0, {histories[0].tolerance_percent})
       """,
     """
       insert into run (read_type_id, capacity, state)
@@ -139,8 +144,9 @@ fn save(histories: [Progress]) {
 
 test "whatever came of its last two runs, a sample is planned for exactly what it needs" {
   set_time_limit(2m)
+  histories = short_histories(each(0, 7))
   with_server(() => {
-    (tess, read_type, histories) = (technician(), add_read_type(), short_histories())
+    (tess, read_type) = (technician(), add_read_type())
     save(histories)
     var needs = List<(Int, Kind, Int)>()
     for at, sample in histories {

@@ -8,6 +8,7 @@ import server/verbs { Verbs }
 import ./access { Reach }
 import ./billing { Payer }
 import ./inputs { Paging }
+import ./policies { Tolerance }
 import ./progress { Intake, Kind, Placement, PositiveReads, Progress, Status }
 import ./tags { Tag }
 
@@ -26,6 +27,7 @@ data SampleRow is Row {
   name: Text,
   tag: Tag,
   reads_ordered: PositiveReads,
+  tolerance_percent: Tolerance,
   intake: Intake,
   is_stopped: Bool,
 }
@@ -34,7 +36,11 @@ data PlacementRow is Row { sample_id: Int, placement: Placement }
 
 // Returns the samples within reach that meet `condition`, oldest first.
 pub fn load(edit tx: Tx, reach: Reach, take condition: sql.Where<access.Samples>) -> List<Sample> {
-  rows = tx.all<SampleRow>("select * from {reach.samples().where(condition)} order by id")
+  rows = tx.all<SampleRow>("""
+    select sample.*, orders.tolerance_percent from {reach.samples().where(condition)}
+    join {reach.orders} on orders.id = sample.order_id
+    order by sample.id
+    """)
   var placements = Map.of(rows, row => (row.id, List<Placement>()))
   for found in tx.all<PlacementRow>(
     "select * from {reach.placements()} where sample_id = any({placements.keys()}) order by run_id"
@@ -49,6 +55,7 @@ pub fn load(edit tx: Tx, reach: Reach, take condition: sql.Where<access.Samples>
     tag: row.tag,
     progress: Progress {
       reads_ordered: row.reads_ordered,
+      tolerance_percent: row.tolerance_percent,
       intake: row.intake,
       is_stopped: row.is_stopped,
       placements: placements[row.id],
