@@ -102,3 +102,95 @@ test "an order within its tolerance is complete, until its results are reloaded"
     expect lab.plan(tess, 1).sample_ids == [1]
   })
 }
+
+// ## The size of a top-up
+test "a top-up's margin is rounded up, and it's between the minimum and a trillion" {
+  policy = Policy { margin_percent: 25, min_top_up_reads: 20 }
+  for (missing, reads) in [(1, 20), (16, 20), (17, 22), (40, 50), (41, 52)] {
+    expect policy.top_up_reads(missing) == reads
+  }
+
+  widest = Policy { margin_percent: 200 }
+  expect widest.top_up_reads(max_reads / 3) == max_reads - 1
+  expect widest.top_up_reads(each(max_reads / 3 + 1, max_reads)) == max_reads
+}
+
+// Under the usual policy, Ann orders 100 reads of each tag at a cent a read, and all pass intake.
+// Returns a technician and Ann.
+fn ordered(tags: [Str]) -> (TestClient, TestClient) {
+  (tess, ann) = (technician(), researcher("ann"))
+  expect set_policy(tess, add_read_type()).status() == 204
+  _ = lab.passed_order(ann, 1, tags.map(tag => (tag, 100)))
+  (tess, ann)
+}
+
+test "short samples are topped up with a margin or the minimum, at the lab's cost" {
+  with_server(() => {
+    (tess, ann) = ordered(["AA", "CC", "GG"])
+    expect lab.compare(ann, [1, 2, 3]).status() == 201
+    _ = sequence(tess, [95, 94, 59])
+    expect state(ann, 1) == "complete, 5 missing"
+    expect state(ann, 2) == "waiting, 6 missing: top_up of 20, lab pays"
+    expect state(ann, 3) == "waiting, 41 missing: top_up of 52, lab pays"
+    expect tess.get("/read-types/1/queue").json_at("top_up") == `{"samples":2,"reads":72}`
+
+    _ = sequence(tess, [1, 60])
+    expect state(ann, 2) == "complete, 5 missing" and state(ann, 3) == "complete, 0 missing"
+    expect ann.get("/comparisons/1").json_at("is_ready") == "true" and bill(ann) == 248
+  })
+}
+
+test "a customer who pays for a top-up doesn't pay for its margin" {
+  with_server(() => {
+    (tess, ann) = ordered(["AA"])
+    expect lab.check_in(tess, failed: [1]).status() == 204
+    _ = sequence(tess, [60])
+    expect state(ann) == "waiting, 40 missing: top_up of 50, customer pays"
+
+    _ = sequence(tess, [50])
+    shown = ann.get("/orders/1/bill")
+    expect shown.int_at("lines.1.counted_reads") == 40
+      and shown.int_at("lines.1.surplus_reads") == 10
+    expect shown.int_at("lines.1.cents") == 40 and bill(ann) == 100
+  })
+}
+
+test "failing a top-up makes a sample that was within its tolerance short again" {
+  with_server(() => {
+    (tess, ann) = ordered(["AA"])
+    _ = sequence(tess, [60])
+    top_up = sequence(tess, [36])
+    expect state(ann) == "complete, 4 missing"
+    expect tess.post("/runs/{top_up}/fail", "").status() == 204
+    expect state(ann) == "waiting, 40 missing: top_up of 50, lab pays" and bill(ann) == 60
+  })
+}
+
+test "an order keeps its tolerance, and the rest of a new policy applies at once" {
+  with_server(() => {
+    (tess, ann) = (technician(), researcher("ann"))
+    _ = lab.passed_order(ann, add_read_type(), [("AA", 100)])
+    expect set_policy(tess, 1).status() == 204
+    _ = lab.passed_order(ann, 1, [("CC", 100)])
+    _ = sequence(tess, [96, 96])
+    expect state(ann, 1) == "waiting, 4 missing: top_up of 20, lab pays"
+    expect state(ann, 2) == "complete, 4 missing"
+
+    expect set_policy(tess, 1, `{}`).status() == 204
+    expect [1, 2].map(id => ann.get("/orders/{id}").int_at("tolerance_percent")) == [0, 5]
+    expect state(ann, 1) == "waiting, 4 missing: top_up of 4, lab pays"
+    expect state(ann, 2) == "complete, 4 missing"
+    expect bill(ann, 1) == 96 and bill(ann, 2) == 96
+  })
+}
+
+test "a new policy changes no run that's already planned" {
+  with_server(() => {
+    (tess, ann) = ordered(["AA"])
+    _ = sequence(tess, [60])
+    run = lab.plan(tess, 1).id
+    expect set_policy(tess, 1, `{"min_top_up_reads":500,"max_top_ups":0}`).status() == 204
+    expect tess.get("/runs/{run}").int_at("samples.0.planned_reads") == 50
+    expect state(ann) == "planned, 40 missing"
+  })
+}

@@ -2,7 +2,7 @@
 // the sample's runs each time, so there's no stored total to put right when a run is failed later.
 import json { Json }
 import sql { Row }
-import ./policies { Tolerance }
+import ./policies { Policy, Tolerance }
 
 // A trillion is many times what the largest sequencer gives in a run.
 pub const max_reads = 1_000_000_000_000
@@ -33,6 +33,7 @@ pub data Placement is Row {
 pub data Progress {
   reads_ordered: PositiveReads,
   tolerance_percent: Tolerance = 0,  // its order's
+  policy: Policy = Policy {},        // its read type's, as that now stands
   intake: Intake,
   is_stopped: Bool = false,
   placements: List<Placement> = [],  // oldest first
@@ -147,7 +148,7 @@ pub fn Progress.need(self) -> Need? {
   claim if result is some(need) {
     match need.kind {
       :initial => need.reads == short_by - owed
-      :top_up => need.reads == short_by and short_by <= owed
+      :top_up => need.reads == @policy.top_up_reads(short_by) and short_by <= owed
     }
   }
 
@@ -156,15 +157,15 @@ pub fn Progress.need(self) -> Need? {
     good_runs(@placements, :initial).sum(each => each.planned_reads) + need.reads <= @reads_ordered
   }
 
-  // A top-up is never for more than good runs fell short by.
+  // Margin and minimum aside, a top-up is never for more than good runs fell short by.
   claim if result is some(need) and need.kind == :top_up {
-    need.reads <= fell_short_by(@placements)
+    not policies.is_ample(@policy, fell_short_by(@placements), need.reads - 1)
   }
 
   if @status() != :waiting { return none }
   not_yet_run = @reads_ordered - @tried_reads()
   if not_yet_run > 0 { return Need { kind: :initial, reads: not_yet_run } }
-  Need { kind: :top_up, reads: @missing_reads() }
+  Need { kind: :top_up, reads: @policy.top_up_reads(@missing_reads()) }
 }
 
 // Only the prover uses this. If runs give a waiting sample what it asks for, it's complete after

@@ -8,7 +8,7 @@ import server/verbs { Verbs }
 import ./access { Reach }
 import ./billing { Payer }
 import ./inputs { Paging }
-import ./policies { Tolerance }
+import ./policies { Policy, Tolerance }
 import ./progress { Intake, Kind, Placement, PositiveReads, Progress, Status }
 import ./tags { Tag }
 
@@ -27,7 +27,8 @@ data SampleRow is Row {
   name: Text,
   tag: Tag,
   reads_ordered: PositiveReads,
-  tolerance_percent: Tolerance,
+  order_tolerance: Tolerance,
+  policy: Policy,
   intake: Intake,
   is_stopped: Bool,
 }
@@ -37,8 +38,11 @@ data PlacementRow is Row { sample_id: Int, placement: Placement }
 // Returns the samples within reach that meet `condition`, oldest first.
 pub fn load(edit tx: Tx, reach: Reach, take condition: sql.Where<access.Samples>) -> List<Sample> {
   rows = tx.all<SampleRow>("""
-    select sample.*, orders.tolerance_percent from {reach.samples().where(condition)}
+    select sample.*, orders.tolerance_percent as order_tolerance, read_type.tolerance_percent,
+      read_type.margin_percent, read_type.min_top_up_reads, read_type.max_top_ups
+    from {reach.samples().where(condition)}
     join {reach.orders} on orders.id = sample.order_id
+    join {access.read_types()} on read_type.id = orders.read_type_id
     order by sample.id
     """)
   var placements = Map.of(rows, row => (row.id, List<Placement>()))
@@ -55,7 +59,8 @@ pub fn load(edit tx: Tx, reach: Reach, take condition: sql.Where<access.Samples>
     tag: row.tag,
     progress: Progress {
       reads_ordered: row.reads_ordered,
-      tolerance_percent: row.tolerance_percent,
+      tolerance_percent: row.order_tolerance,
+      policy: row.policy,
       intake: row.intake,
       is_stopped: row.is_stopped,
       placements: placements[row.id],
