@@ -45,7 +45,7 @@ and admins, see everyone's.
 | `POST /samples/:id/stop` | owner, staff | Keeps the sample out of any further run |
 | `POST /intake-checks` | staff | Records the ids that `passed` and that `failed`. Once a sample is in a run, only an admin can change its check, and only from failed to passed, which takes its top-ups off the bill |
 | `GET /read-types/:id/queue` | staff | How many samples and reads are waiting |
-| `POST /runs`, `DELETE /runs/:id` | staff | Plans the next run, of `capacity` reads and up to 2,000 samples, or cancels a plan |
+| `POST /runs`, `DELETE /runs/:id` | staff | Plans the next run, of `capacity` reads and up to 2,000 samples, or cancels a plan. With nothing waiting that's 409 `nothing_to_run`, and with no room for the first top-up's minimum, 409 `capacity_too_small` |
 | `GET /runs?state=`, `/runs/:id` | staff | Runs, which are `planned`, `good` or `failed`, and their samples |
 | `PUT /runs/:id/results`, `POST /runs/:id/fail` | staff | Loads each sample's reads, or marks the run as failed |
 | `POST /comparisons`, `DELETE /comparisons/:id` | owner | Plans a comparison of 2 to 1,000 samples, or drops one |

@@ -25,7 +25,11 @@ fn is_taken(tag: Tag, slots: [Slot]) -> Bool { slots.any(slot => tags.clash(slot
 
 // Takes each sample in turn unless its tag clashes with one that's in. The last one may get only
 // part of what it asks for, so that even an order that's larger than any run makes progress.
-pub fn plan(waiting: [Slot], capacity: PositiveReads) -> List<Slot> {
+// But a top-up isn't cut below `min_top_up`. The plan ends at one that would have to be.
+pub fn plan(waiting: [Slot], capacity: PositiveReads, min_top_up: PositiveReads) -> List<Slot> {
+  require every asked in waiting { asked.kind == :initial or asked.reads >= min_top_up }
+
+  claim every slot in result { slot.kind == :initial or slot.reads >= min_top_up }
   claim every i in 0..result.size {
     every j in 0..i {
       result[j].tag != result[i].tag and not tags.clash(result[j].tag, result[i].tag)
@@ -37,12 +41,21 @@ pub fn plan(waiting: [Slot], capacity: PositiveReads) -> List<Slot> {
     any asked in waiting { grants(slot, asked) }
   }
 
-  // While there's room, only a clash keeps a sample out.
-  claim if total_reads(result) < capacity and result.size < max_samples {
+  // While there's room, only a clash keeps a sample out. Less than the minimum isn't room, if a
+  // top-up's tag would fit.
+  spec needs_more_room = capacity - total_reads(result) < min_top_up and waiting.any(asked => {
+    asked.kind == :top_up and not result.any(slot => tags.clash(slot.tag, asked.tag))
+  })
+
+  claim if total_reads(result) < capacity and result.size < max_samples and not needs_more_room {
     every asked in waiting {
       result.has(asked) or result.any(slot => tags.clash(slot.tag, asked.tag))
     }
   }
+
+  claim result.is_empty()
+    == (waiting.is_empty()
+      or (capacity < min_top_up and waiting.any(asked => asked.kind == :top_up)))
 
   // Nobody loses a tag or room to a sample that's behind them in the queue.
   claim every asked in waiting {
@@ -87,6 +100,7 @@ pub fn plan(waiting: [Slot], capacity: PositiveReads) -> List<Slot> {
     // A tag that has come up before is in the plan, or clashes with one that is.
     is_new = seen.add(asked.tag)
     if not is_new or is_taken(asked.tag, slots) { continue }
+    if asked.kind == :top_up and room < min_top_up { break }
     reads = min(asked.reads, room)
     slots.push(Slot { ..asked, reads })
     room -= reads

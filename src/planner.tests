@@ -2,8 +2,12 @@ fn asks(sample_id: Int, take tag: Tag, kind: Kind, reads: PositiveReads) -> Slot
   Slot { sample_id, tag, kind, reads }
 }
 
-fn granted(waiting: [Slot], capacity: PositiveReads) -> List<(Int, Int)> {
-  plan(waiting, capacity).map(slot => (slot.sample_id, Int(slot.reads)))
+fn granted(
+  waiting: [Slot],
+  capacity: PositiveReads,
+  min_top_up: PositiveReads = 1,
+) -> List<(Int, Int)> {
+  plan(waiting, capacity, min_top_up).map(slot => (slot.sample_id, Int(slot.reads)))
 }
 
 expect granted([], 100).is_empty()
@@ -30,5 +34,15 @@ test "a run stops at its limit on samples" {
     asks(n, bases, :initial, 1)
   })
 
-  expect plan(waiting, 1_000_000).size == max_samples
+  expect plan(waiting, 1_000_000, 1).size == max_samples
 }
+
+test "too little room for a top-up only ends the plan if its tag fits" {
+  (first, initial) = (asks(1, "AA", :top_up, 50), asks(3, "GG", :initial, 100))
+  for (tag, expected) in [("CC", 1), ("AA", 2), ("AAT", 2)] {
+    waiting = [first, asks(2, tag, :top_up, 50), initial]
+    expect granted(waiting, 69, min_top_up: 20) == [(1, 50), (3, 19)][..expected]
+  }
+}
+
+expect granted([asks(1, "AA", :initial, 100)], 1, min_top_up: 20) == [(1, 1)]

@@ -194,3 +194,23 @@ test "a new policy changes no run that's already planned" {
     expect state(ann) == "planned, 40 missing"
   })
 }
+
+test "a top-up is cut short to fill a run, but not below the minimum" {
+  with_server(() => {
+    (tess, ann) = ordered(["AA", "CC"])
+    _ = sequence(tess, [60, 60])
+    _ = lab.passed_order(ann, 1, [("GG", 100)])
+    refusal = lab.try_plan(tess, 1, 19)
+    expect refusal.status() == 409 and refusal.text_at("code") == "capacity_too_small"
+    expect tess.get("/runs").int_at("items.size") == 1
+
+    plans: List<(Int, List<Int>)> = [(20, [20]), (69, [50]), (70, [50, 20]), (101, [50, 50, 1])]
+    for (capacity, reads) in plans {
+      run = lab.plan(tess, 1, capacity)
+      expect run.sample_ids == [1, 2, 3][..reads.size]
+      shown = tess.get("/runs/{run.id}")
+      expect List.filled_by(reads.size, at => shown.int_at("samples.{at}.planned_reads")) == reads
+      expect tess.delete("/runs/{run.id}").status() == 204
+    }
+  })
+}

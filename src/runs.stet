@@ -81,10 +81,18 @@ data Planned is Json { id: Int, sample_ids: List<Int> }
 data NewPlacement is Row { run_id: Int, sample_id: Int, tag: Text, kind: Kind, planned_reads: Int }
 
 fn plan_run(staff: Staff<Text>, edit tx: Tx, new: NewRun) -> Created<Planned> {
-  _ = read_types.named_in_body(edit tx, new.read_type_id)
-  slots = planner.plan(waiting(edit tx, staff, new.read_type_id), new.capacity)
-  if slots.is_empty() {
+  policy = read_types.named_in_body(edit tx, new.read_type_id).policy.value
+  asking = waiting(edit tx, staff, new.read_type_id)
+  if asking.is_empty() {
     fail error.conflict("No sample of that read type is waiting.", code: "nothing_to_run")
+  }
+
+  slots = planner.plan(asking, new.capacity, policy.min_top_up_reads)
+  if slots.is_empty() {
+    fail error.conflict(
+      "A top-up is waiting, and that capacity is under the minimum for one.",
+      code: "capacity_too_small",
+    )
   }
 
   id = row.required(tx.execute_one<Int>("""
