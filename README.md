@@ -41,10 +41,10 @@ and admins, see everyone's.
 | `PUT /read-types/:id/top-up-policy` | staff | Sets `tolerance_percent` (0 to 20), `margin_percent` (0 to 200), `min_top_up_reads` (1 to a trillion) and `max_top_ups` (0 to 100, or null for no limit). One that's left out takes its default, which is 0, 0, 1 and null |
 | `POST /orders` | any account | Orders up to 1,000 samples. A tag is `ACGT…`, or `ACGT…+ACGT…` for two indexes |
 | `GET /orders`, `/orders/:id`, `/orders/:id/bill` | owner, staff | Orders, their samples' progress, and the bill so far |
-| `GET /samples?intake=`, `/samples/:id` | owner, staff | A `status` is `awaiting_intake`, `waiting`, `planned`, `complete` or `stopped`. A waiting sample's `next_run` says what it needs and who pays |
+| `GET /samples?intake=`, `/samples/:id` | owner, staff | A `status` is `awaiting_intake`, `waiting`, `on_hold`, `planned`, `complete` or `stopped`. A waiting sample's `next_run` says what it needs and who pays |
 | `POST /samples/:id/stop` | owner, staff | Keeps the sample out of any further run |
 | `POST /intake-checks` | staff | Records the ids that `passed` and that `failed`. Once a sample is in a run, only an admin can change its check, and only from failed to passed, which takes its top-ups off the bill |
-| `GET /read-types/:id/queue` | staff | How many samples and reads are waiting |
+| `GET /read-types/:id/queue` | staff | How many samples and reads are waiting, and the ids that are `on_hold`, lowest first |
 | `POST /runs`, `DELETE /runs/:id` | staff | Plans the next run, of `capacity` reads and up to 2,000 samples, or cancels a plan. With nothing waiting that's 409 `nothing_to_run`, and with no room for the first top-up's minimum, 409 `capacity_too_small` |
 | `GET /runs?state=`, `/runs/:id` | staff | Runs, which are `planned`, `good` or `failed`, and their samples |
 | `PUT /runs/:id/results`, `POST /runs/:id/fail` | staff | Loads each sample's reads, or marks the run as failed |

@@ -214,3 +214,80 @@ test "a top-up is cut short to fill a run, but not below the minimum" {
     }
   })
 }
+
+// ## Holds
+fn queue(tess: TestClient) -> Text { tess.get("/read-types/1/queue").body }
+
+// A queue whose totals are 0.
+fn only_held(ids: [Int]) -> Text {
+  nothing = json.object().int("samples", 0).int("reads", 0)
+  json.object().object("top_up", nothing).object("initial", nothing).put("on_hold", ids).finish()
+}
+
+// Sample 1 gets nothing in run 1, and its two top-ups give 0 and 10 in runs 2 and 3.
+fn held_sample() -> (TestClient, TestClient) {
+  (tess, ann) = ordered(["AA"])
+  _ = sequence(tess, [0])
+  for reads in [0, 10] {
+    expect state(ann) == "waiting, 100 missing: top_up of 125, lab pays"
+    _ = sequence(tess, [reads])
+  }
+
+  (tess, ann)
+}
+
+test "a sample that has had its top-ups is on hold, and leaves its tag to others" {
+  with_server(() => {
+    (tess, ann) = held_sample()
+    expect state(ann) == "on_hold, 90 missing" and queue(tess) == only_held([1])
+    refusal = lab.try_plan(tess, 1)
+    expect refusal.status() == 409 and refusal.text_at("code") == "nothing_to_run"
+
+    _ = lab.passed_order(ann, 1, [("AA", 100)])
+    _ = sequence(tess, [100])
+    expect lab.compare(ann, [1, 2]).status() == 201
+    shown = ann.get("/comparisons/1")
+    expect shown.json_at("is_ready") == "false" and shown.int_at("held_up_by.size") == 1
+    expect shown.text_at("held_up_by.0.status") == "on_hold"
+    expect ann.get("/orders/1").json_at("is_complete") == "false"
+    expect tess.get("/read-types/{add_read_type("1x50")}/queue").body == only_held([])
+  })
+}
+
+test "a held sample waits again if the limit is raised far enough, or a top-up is failed" {
+  with_server(() => {
+    (tess, ann) = held_sample()
+    waiting = "waiting, 90 missing: top_up of 90, lab pays"
+    for (limit, is_held) in [("1", true), ("3", false), ("null", false), ("2", true)] {
+      expect set_policy(tess, 1, "\{\"max_top_ups\":{limit}}").status() == 204
+      expect state(ann) == if is_held { "on_hold, 90 missing" } else { waiting }
+    }
+
+    expect tess.post("/runs/2/fail", "").status() == 204
+    expect state(ann) == waiting and lab.plan(tess, 1).sample_ids == [1]
+  })
+}
+
+test "a top-up that was cut short counts toward the limit, and held samples are listed in order" {
+  with_server(() => {
+    (tess, _) = ordered(["AA", "CC", "GG"])
+    _ = sequence(tess, [0, 100, 0])
+    for _ in 0..4 { _ = sequence(tess, [20], capacity: 20) }
+    expect queue(tess) == only_held([1, 3])
+  })
+}
+
+test "initial reads are never held, and a held sample can be stopped" {
+  with_server(() => {
+    (tess, ann) = ordered(["AA"])
+    policy = lab.usual_policy.replace(`"max_top_ups":2`, `"max_top_ups":0`)
+    expect set_policy(tess, 1, policy).status() == 204
+    _ = sequence(tess, [40], capacity: 70)
+    expect state(ann) == "waiting, 60 missing: initial of 30, customer pays"
+    _ = sequence(tess, [30])
+    expect state(ann) == "on_hold, 30 missing" and bill(ann) == 70
+
+    expect ann.post("/samples/1/stop", "").status() == 204
+    expect state(ann) == "stopped, 30 missing" and queue(tess) == only_held([])
+  })
+}

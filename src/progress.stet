@@ -39,7 +39,7 @@ pub data Progress {
   placements: List<Placement> = [],  // oldest first
 }
 
-pub type Status = awaiting_intake | waiting | planned | complete | stopped
+pub type Status = awaiting_intake | waiting | on_hold | planned | complete | stopped
 pub Status is Json
 
 // What a sample asks of the next run.
@@ -78,13 +78,23 @@ pub spec fn is_short(sample: Progress) -> Bool {
   100 * good_reads(sample.placements) < (100 - sample.tolerance_percent) * sample.reads_ordered
 }
 
-// A sample that's short always asks for more, unless one of these three things holds it back.
-pub spec fn is_waiting(sample: Progress) -> Bool {
+// A sample that's short is due for another run, unless one of these three things is in the way.
+spec fn is_due(sample: Progress) -> Bool {
   is_short(sample)
     and sample.intake != :pending
     and not sample.is_stopped
     and not sample.placements.any(each => each.run_state == :planned)
 }
+
+// It's due for a top-up, since all that it's missing is owed, and it has had as many as it may.
+pub spec fn is_held(sample: Progress) -> Bool {
+  limit = sample.policy.max_top_ups else return false
+  is_due(sample)
+    and sample.reads_ordered - good_reads(sample.placements) <= owed_reads(sample.placements)
+    and good_runs(sample.placements, :top_up).size >= limit
+}
+
+pub spec fn is_waiting(sample: Progress) -> Bool { is_due(sample) and not is_held(sample) }
 
 pub fn Placement.usable_reads(self) -> Reads {
   if @run_state == :good { @reads } else { 0 }
@@ -104,9 +114,21 @@ pub fn Progress.missing_reads(self) -> Reads {
   max(@reads_ordered - @usable_reads(), 0)
 }
 
+fn Progress.good_top_ups(self) -> Int {
+  claim result == good_runs(@placements, :top_up).size
+
+  @placements.count(each => each.run_state == :good and each.kind == :top_up)
+}
+
+fn Progress.may_top_up(self) -> Bool {
+  limit = @policy.max_top_ups else return true
+  @good_top_ups() < limit
+}
+
 pub fn Progress.status(self) -> Status {
   claim (result == :complete) == not is_short(self)
   claim (result == :waiting) == is_waiting(self)
+  claim (result == :on_hold) == is_held(self)
   claim (result == :planned)
     == (is_short(self) and @placements.any(each => each.run_state == :planned))
   claim if result == :stopped { @is_stopped }
@@ -115,7 +137,8 @@ pub fn Progress.status(self) -> Status {
   if 100 * @missing_reads() <= @tolerance_percent * @reads_ordered { return :complete }
   if @placements.any(each => each.run_state == :planned) { return :planned }
   if @is_stopped { return :stopped }
-  if @intake == :pending { :awaiting_intake } else { :waiting }
+  if @intake == :pending { return :awaiting_intake }
+  if @may_top_up() or @tried_reads() < @reads_ordered { :waiting } else { :on_hold }
 }
 
 // How much of the order has had its turn: the reads that arrived, and those that are owed.
@@ -169,11 +192,12 @@ pub fn Progress.need(self) -> Need? {
 }
 
 // Only the prover uses this. If runs give a waiting sample what it asks for, it's complete after
-// two at most: the rest of its order, and a top-up.
+// two at most: the rest of its order, and a top-up. Only a hold can keep it from that top-up.
 pub fn two_full_runs_are_enough(take sample: Progress) -> Bool {
   claim result
 
   if sample.status() != :waiting { return true }
+  top_ups = sample.good_top_ups()
   for run_id in 0..2 {
     Need { kind, reads } = sample.need() else break
     sample.placements.push(Placement {
@@ -185,7 +209,7 @@ pub fn two_full_runs_are_enough(take sample: Progress) -> Bool {
     })
   }
 
-  sample.status() == :complete
+  sample.status() == :complete or (sample.status() == :on_hold and sample.good_top_ups() == top_ups)
 }
 
 // Only the prover uses this. However few reads a good run gives, nothing that it was planned for

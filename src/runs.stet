@@ -46,9 +46,9 @@ fn requests(candidates: [Sample]) -> List<Slot> {
 // The condition leaves out the lab's finished work, so that it isn't loaded. It repeats the rule
 // for being short where no proof can see it, so runs.tests compares it with `need` on every short
 // history.
-fn waiting(edit tx: Tx, staff: Staff<Text>, read_type_id: Int) -> List<Slot> {
+fn unfinished(edit tx: Tx, staff: Staff<Text>, read_type_id: Int) -> List<Sample> {
   lab = access.whole_lab(staff)
-  unfinished = samples.load(edit tx, lab, """
+  samples.load(edit tx, lab, """
     intake <> 'pending' and not is_stopped
     and exists (
       select 1 from {lab.orders}
@@ -57,22 +57,32 @@ fn waiting(edit tx: Tx, staff: Staff<Text>, read_type_id: Int) -> List<Slot> {
         select coalesce(sum(placement.reads), 0) from {lab.placements()}
         where placement.sample_id = sample.id and placement.run_state = 'good'))
     """)
-
-  requests(unfinished)
 }
 
 data Demand is Json { samples: Int, reads: Int }
-data Queue is Json { top_up: Demand, initial: Demand }
+data Queue is Json { top_up: Demand, initial: Demand, on_hold: List<Int> }
 
 fn demand(slots: [Slot], kind: Kind) -> Demand {
   of_kind = slots.filter(slot => slot.kind == kind)
   Demand { samples: of_kind.size, reads: of_kind.sum(slot => Int(slot.reads)) }
 }
 
+fn held_ids(candidates: [Sample]) -> List<Int> {
+  claim result
+    == candidates.filter(sample => progress.is_held(sample.progress)).map(sample => sample.id)
+
+  candidates.filter(sample => sample.progress.status() == :on_hold).map(sample => sample.id)
+}
+
 fn show_queue(staff: Staff<Text>, edit tx: Tx, id: Int) -> Queue {
   _ = error.found(tx.find<ReadType>(access.read_types(), id))
-  slots = waiting(edit tx, staff, id)
-  Queue { top_up: demand(slots, :top_up), initial: demand(slots, :initial) }
+  candidates = unfinished(edit tx, staff, id)
+  slots = requests(candidates)
+  Queue {
+    top_up: demand(slots, :top_up),
+    initial: demand(slots, :initial),
+    on_hold: held_ids(candidates),
+  }
 }
 
 data NewRun is Json { read_type_id: Int, capacity: PositiveReads }
@@ -82,12 +92,12 @@ data NewPlacement is Row { run_id: Int, sample_id: Int, tag: Text, kind: Kind, p
 
 fn plan_run(staff: Staff<Text>, edit tx: Tx, new: NewRun) -> Created<Planned> {
   policy = read_types.named_in_body(edit tx, new.read_type_id).policy.value
-  asking = waiting(edit tx, staff, new.read_type_id)
-  if asking.is_empty() {
+  waiting = requests(unfinished(edit tx, staff, new.read_type_id))
+  if waiting.is_empty() {
     fail error.conflict("No sample of that read type is waiting.", code: "nothing_to_run")
   }
 
-  slots = planner.plan(asking, new.capacity, policy.min_top_up_reads)
+  slots = planner.plan(waiting, new.capacity, policy.min_top_up_reads)
   if slots.is_empty() {
     fail error.conflict(
       "A top-up is waiting, and that capacity is under the minimum for one.",
