@@ -43,6 +43,7 @@ and admins, see everyone's.
 | `GET /orders`, `/orders/:id`, `/orders/:id/bill` | owner, staff | Orders, their samples' progress, and the bill so far |
 | `GET /samples?intake=`, `/samples/:id` | owner, staff | A `status` is `awaiting_intake`, `waiting`, `on_hold`, `planned`, `complete` or `stopped`. A waiting sample's `next_run` says what it needs and who pays |
 | `POST /samples/:id/stop` | owner, staff | Keeps the sample out of any further run |
+| `POST /samples/:id/release` | staff | Gives a sample that's on hold one more top-up |
 | `POST /intake-checks` | staff | Records the ids that `passed` and that `failed`. Once a sample is in a run, only an admin can change its check, and only from failed to passed, which takes its top-ups off the bill |
 | `GET /read-types/:id/queue` | staff | How many samples and reads are waiting, and the ids that are `on_hold`, lowest first |
 | `POST /runs`, `DELETE /runs/:id` | staff | Plans the next run, of `capacity` reads and up to 2,000 samples, or cancels a plan. With nothing waiting that's 409 `nothing_to_run`, and with no room for the first top-up's minimum, 409 `capacity_too_small` |

@@ -221,5 +221,6 @@ pub Migrations is db.Schema {
           add tolerance_percent bigint not null default 0 check (tolerance_percent between 0 and 20)
         """,
     ),
+    db.step("add_sample_release", "alter table sample add top_ups_at_release bigint"),
   ]
 }

@@ -21,7 +21,14 @@ fn set_up_researcher(name: Str) -> Customer {
     _ = lab.compare(client, ids, name)
   }
 
+  // Two samples are put on hold, and one of them is released.
+  _ = lab.set_policy(tess, read_type, `{"max_top_ups":0}`)
+  held = lab.passed_order(client, read_type, [("TA", 100), ("TC", 100)]).sample_ids
+  _ = lab.load(tess, lab.plan(tess, read_type).id, held.map(id => (id, 0)))
+  _ = tess.post("/samples/{held[0]}/release", "")
+
   _ = lab.passed_order(client, read_type, [("GG", 100)])
+  _ = tess.delete("/runs/{lab.plan(tess, read_type).id}")
   _ = lab.plan(tess, read_type)
   for path in ["/orders", "/samples", "/comparisons"] {
     _ = client.get("{path}?after={client.get("{path}?limit=1").text_at("next")}")
@@ -34,6 +41,7 @@ fn set_up_researcher(name: Str) -> Customer {
       "POST /accounts",
       "/runs/*",
       "/intake-checks",
+      "POST /samples/:id/release",
       "POST /read-types",
       "/read-types/:id/*",
     ],
@@ -43,6 +51,7 @@ fn set_up_researcher(name: Str) -> Customer {
       ([client], "select * from run"),
       ([client], "select * from read_type"),
       ([client], "select id, intake from sample where intake <> 'pending'"),
+      ([client], "select id, top_ups_at_release from sample where top_ups_at_release is not null"),
       ([client, tess], "select id, role, token_hash::text from account"),
     ],
   }

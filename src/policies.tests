@@ -1,5 +1,8 @@
 import keys
 import server/scenarios { TestClient }
+import server/test_db
+import ./database
+import ./main
 import ./lab { add_read_type, researcher, set_policy, technician, with_server }
 
 with scenarios, Keys, keys.KeyChecks = lab.fake_keys()
@@ -289,5 +292,98 @@ test "initial reads are never held, and a held sample can be stopped" {
 
     expect ann.post("/samples/1/stop", "").status() == 204
     expect state(ann) == "stopped, 30 missing" and queue(tess) == only_held([])
+    expect release(tess) == 409
+  })
+}
+
+// ## Releases
+fn release(client: TestClient, id: Int = 1) -> Int {
+  client.post("/samples/{id}/release", "").status()
+}
+
+const released: Str = "waiting, 90 missing: top_up of 113, lab pays"
+
+test "only staff release a sample, and only while it's on hold" {
+  with_server(() => {
+    (tess, ann) = held_sample()
+    expect release(ann) == 403 and release(ann, 99) == 403 and release(tess, 99) == 404
+    expect state(ann) == "on_hold, 90 missing"
+    expect release(tess) == 204
+    expect release(tess) == 409
+    expect state(ann) == released and tess.get("/read-types/1/queue").int_at("on_hold.size") == 0
+
+    run = lab.plan(tess, 1).id
+    expect release(tess) == 409
+    expect lab.load(tess, run, [(1, 113)]).status() == 204
+    expect release(tess) == 409
+    expect release(tess, lab.order(ann, 1, [("CC", 1)]).sample_ids[0]) == 409
+  })
+}
+
+test "a release lasts for one good top-up, and a canceled or failed run doesn't use it up" {
+  with_server(() => {
+    (tess, ann) = held_sample()
+    expect release(tess) == 204
+    expect tess.delete("/runs/{lab.plan(tess, 1).id}").status() == 204
+    expect state(ann) == released
+    expect tess.post("/runs/{lab.plan(tess, 1).id}/fail", "").status() == 204
+    expect state(ann) == released
+
+    _ = sequence(tess, [10])
+    expect state(ann) == "on_hold, 80 missing"
+    policy = lab.usual_policy.replace(`"max_top_ups":2`, `"max_top_ups":4`)
+    expect set_policy(tess, 1, policy).status() == 204
+    expect state(ann) == "waiting, 80 missing: top_up of 100, lab pays"
+  })
+}
+
+test "a release outlasts a lower limit, and a top-up that's only failed later" {
+  with_server(() => {
+    (tess, ann) = held_sample()
+    expect release(tess) == 204
+    expect set_policy(tess, 1, `{"margin_percent":25,"max_top_ups":0}`).status() == 204
+    expect state(ann) == released
+    run = sequence(tess, [10])
+    expect state(ann) == "on_hold, 80 missing"
+    expect tess.post("/runs/{run}/fail", "").status() == 204
+    expect state(ann) == released
+
+    // It had two when it was released, so with one of those failed it gets two more.
+    expect tess.post("/runs/2/fail", "").status() == 204
+    for _ in 0..2 { _ = sequence(tess, [10]) }
+    expect state(ann) == "on_hold, 70 missing"
+    expect release(tess) == 204
+    expect state(ann) == "waiting, 70 missing: top_up of 88, lab pays"
+  })
+}
+
+test "a read type, an order and a sample that were stored before policies have the defaults" {
+  old_rows: List<Sql> = [
+    "insert into read_type (name, cents_per_million) values ('2x150', 1000000)",
+    """
+      insert into orders (researcher_id, name, read_type_id, cents_per_million)
+      values (1, 'leaf', 1, 1000000)
+      """,
+    """
+      insert into sample (order_id, name, tag, reads_ordered, intake)
+      values (1, 'leaf', 'AA', 100, 'passed')
+      """,
+    "insert into run (read_type_id, capacity, state) values (1, 100, 'good'), (1, 100, 'good')",
+    """
+      insert into placement (run_id, run_state, sample_id, tag, kind, planned_reads, reads)
+      values (1, 'good', 1, 'AA', 'initial', 100, 60), (2, 'good', 1, 'AA', 'top_up', 40, 36)
+      """,
+  ]
+
+  // The first 21 steps end with dropping intake_is_fixed_once_placed.
+  test_db.run(main.main, database.Migrations.steps[..21], inserts: old_rows, () => {
+    tess = technician()
+    expect shown_policy(tess) == "0 0 1 null"
+    expect state(tess) == "waiting, 4 missing: top_up of 4, lab pays"
+
+    expect set_policy(tess, 1, `{"tolerance_percent":5,"max_top_ups":1}`).status() == 204
+    expect tess.get("/orders/1").int_at("tolerance_percent") == 0
+    expect state(tess) == "on_hold, 4 missing" and bill(tess) == 60
+    expect release(tess) == 204 and lab.plan(tess, 1).sample_ids == [1]
   })
 }

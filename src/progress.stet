@@ -36,6 +36,7 @@ pub data Progress {
   policy: Policy = Policy {},        // its read type's, as that now stands
   intake: Intake,
   is_stopped: Bool = false,
+  top_ups_at_release: Int? = none,   // the good ones that it had when it was last released
   placements: List<Placement> = [],  // oldest first
 }
 
@@ -89,9 +90,11 @@ spec fn is_due(sample: Progress) -> Bool {
 // It's due for a top-up, since all that it's missing is owed, and it has had as many as it may.
 pub spec fn is_held(sample: Progress) -> Bool {
   limit = sample.policy.max_top_ups else return false
+  top_ups = good_runs(sample.placements, :top_up).size
+  if sample.top_ups_at_release is some(had) and top_ups < had + 1 { return false }
   is_due(sample)
     and sample.reads_ordered - good_reads(sample.placements) <= owed_reads(sample.placements)
-    and good_runs(sample.placements, :top_up).size >= limit
+    and top_ups >= limit
 }
 
 pub spec fn is_waiting(sample: Progress) -> Bool { is_due(sample) and not is_held(sample) }
@@ -122,7 +125,8 @@ fn Progress.good_top_ups(self) -> Int {
 
 fn Progress.may_top_up(self) -> Bool {
   limit = @policy.max_top_ups else return true
-  @good_top_ups() < limit
+  top_ups = @good_top_ups()
+  top_ups < limit or (@top_ups_at_release is some(had) and top_ups <= had)
 }
 
 pub fn Progress.status(self) -> Status {
@@ -189,6 +193,21 @@ pub fn Progress.need(self) -> Need? {
   not_yet_run = @reads_ordered - @tried_reads()
   if not_yet_run > 0 { return Need { kind: :initial, reads: not_yet_run } }
   Need { kind: :top_up, reads: @policy.top_up_reads(@missing_reads()) }
+}
+
+// Returns false if it isn't on hold. A release records a count and isn't a flag to be cleared, so
+// there's nothing to put back when the run that used it is canceled or failed.
+pub fn Progress.release(edit self) -> Bool {
+  claim result == is_held(old self)
+  claim if result {
+    self == Progress { ..old self, top_ups_at_release: @good_top_ups() }
+  } else {
+    self == old self
+  }
+
+  if @status() != :on_hold { return false }
+  @top_ups_at_release = @good_top_ups()
+  true
 }
 
 // Only the prover uses this. If runs give a waiting sample what it asks for, it's complete after

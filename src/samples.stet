@@ -1,4 +1,4 @@
-// Samples: their progress, their intake checks, and stopping them.
+// Samples: their progress, their intake checks, and stopping or releasing them.
 import error
 import json { Json }
 import sql { Row }
@@ -16,6 +16,7 @@ pub fn add_routes(edit router: http.Router<Text>) {
   router.query("GET /samples", list_samples)
   router.query("GET /samples/:id", show_sample)
   router.change("POST /samples/:id/stop", stop)
+  router.change("POST /samples/:id/release", release)
   router.change("POST /intake-checks", record_intake)
 }
 
@@ -31,6 +32,7 @@ data SampleRow is Row {
   policy: Policy,
   intake: Intake,
   is_stopped: Bool,
+  top_ups_at_release: Int?,
 }
 
 data PlacementRow is Row { sample_id: Int, placement: Placement }
@@ -63,6 +65,7 @@ pub fn load(edit tx: Tx, reach: Reach, take condition: sql.Where<access.Samples>
       policy: row.policy,
       intake: row.intake,
       is_stopped: row.is_stopped,
+      top_ups_at_release: row.top_ups_at_release,
       placements: placements[row.id],
     },
   })
@@ -141,6 +144,17 @@ fn show_sample(user: MaybeStaff<Text>, edit tx: Tx, id: Int) -> SampleView {
 // A run that's already planned goes ahead, since it may be on the sequencer by now.
 fn stop(user: MaybeStaff<Text>, edit tx: Tx, id: Int) {
   tx.must_change("update {access.visible(user).samples()} set is_stopped = true where id = {id}")
+}
+
+fn release(staff: Staff<Text>, edit tx: Tx, id: Int) {
+  lab = access.whole_lab(staff)
+  var found = load(edit tx, lab, "id = {id}")
+  edit sample = found.first() else fail error.not_found()
+  if not sample.progress.release() { fail error.conflict("That sample isn't on hold.") }
+  tx.must_change("""
+    update {lab.samples()} set top_ups_at_release = {sample.progress.top_ups_at_release}
+    where id = {id}
+    """)
 }
 
 type SampleIds = List<Int> where it.size <= 2_000
