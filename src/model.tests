@@ -24,6 +24,15 @@ table Rate | cents_per_million: Int {
   free     | 0
 }
 
+// The widest policy's minimum is more than a tight run holds.
+table Policy | tolerance: Int | margin: Int | minimum: Int | limit: Int? {
+  exact      | 0              | 0           | 1            | none
+  generous   | 5              | 50          | 2            | none
+  usual      | 10             | 25          | 4            | 2
+  strict     | 0              | 0           | 1            | 0
+  widest     | 20             | 200         | 9            | 1
+}
+
 type Researcher = ann | bo
 type Checker = technician | admin
 type ReadType = paired | single
@@ -40,17 +49,20 @@ type Step =
   | order(Researcher, ReadType, Intake, Seed)
   | check(Checker, Pick, Bool)
   | set_price(ReadType, Rate)
+  | set_policy(ReadType, Policy)
   | plan(ReadType, Capacity)
   | sequence(ReadType, Capacity, Seed)
   | load(Pick, Seed)
   | fail_run(Pick)
   | cancel(Pick)
   | stop(Researcher, Pick)
+  | release(Pick)
+  | release_held(Pick)
   | compare(Researcher, Pick, Pick)
   | restart
 
 // ## The model
-data Order { id: Int, owner: Researcher, read_type: ReadType, rate: Rate }
+data Order { id: Int, owner: Researcher, read_type: ReadType, rate: Rate, tolerance: Int }
 
 data Sample {
   id: Int,
@@ -59,6 +71,7 @@ data Sample {
   ordered: Int,
   intake: Intake = :pending,
   is_stopped: Bool = false,
+  released_until: Int = 0,  // It isn't held until it has this many good top-ups.
 }
 
 type Kind = top_up | initial
@@ -76,6 +89,7 @@ type Model {
   researchers: List<TestClient>,
   read_type_ids: List<Int>,
   rates: List<Rate> = [:full, :full],
+  policies: List<Policy> = [:exact, :exact],
   orders: List<Order> = [],
   samples: List<Sample> = [],
   runs: List<Run> = [],
@@ -104,11 +118,24 @@ fn Model.places(self, sample: Sample, state: State) -> List<Place> {
 
 fn Model.usable(self, sample: Sample) -> Int { @places(sample, :good).sum(place => place.reads) }
 
+fn Model.is_short(self, sample: Sample) -> Bool {
+  @usable(sample) < (sample.ordered * (100 - sample.order.tolerance)).ceil_div(100)
+}
+
+fn Model.top_ups(self, sample: Sample) -> Int {
+  @places(sample, :good).count(place => place.kind == :top_up)
+}
+
+fn Model.policy(self, sample: Sample) -> Policy { @policies[Int(sample.order.read_type)] }
+
 fn Model.status(self, sample: Sample) -> Str {
-  if @usable(sample) >= sample.ordered { return "complete" }
+  if not @is_short(sample) { return "complete" }
   if not @places(sample, :planned).is_empty() { return "planned" }
   if sample.is_stopped { return "stopped" }
-  if sample.intake == :pending { "awaiting_intake" } else { "waiting" }
+  if sample.intake == :pending { return "awaiting_intake" }
+  limit = @policy(sample).limit else return "waiting"
+  is_held = @next_kind(sample) == :top_up and @top_ups(sample) >= max(limit, sample.released_until)
+  if is_held { "on_hold" } else { "waiting" }
 }
 
 fn payer(sample: Sample, kind: Kind) -> Str {
@@ -132,11 +159,21 @@ fn Model.gaps(self, sample: Sample) -> Int {
   gaps
 }
 
+fn Model.next_kind(self, sample: Sample) -> Kind {
+  if @gaps(sample) < sample.ordered - @usable(sample) { :initial } else { :top_up }
+}
+
+// Adds a read at a time, until there's enough of a margin and the minimum is met.
+fn Policy.top_up(self, missing: Int) -> Int {
+  var reads = missing
+  while 100 * (reads - missing) < @margin * missing or reads < @minimum { reads += 1 }
+  reads
+}
+
 fn Model.next_run(self, sample: Sample) -> NextRun? {
   if @status(sample) != "waiting" { return none }
-  (missing, gaps) = (sample.ordered - @usable(sample), @gaps(sample))
-  kind = if gaps < missing { Kind.initial } else { :top_up }
-  reads = if kind == :initial { missing - gaps } else { missing }
+  (missing, kind) = (sample.ordered - @usable(sample), @next_kind(sample))
+  reads = if kind == :initial { missing - @gaps(sample) } else { @policy(sample).top_up(missing) }
   NextRun { kind, reads, payer: payer(sample, kind) }
 }
 
@@ -148,18 +185,25 @@ fn Model.queue(self, read_type: ReadType, kind: Kind) -> List<(Sample, Int)> {
   })
 }
 
+fn Model.held(self, read_type: ReadType) -> List<Int> {
+  @samples
+    .filter(sample => sample.order.read_type == read_type and @status(sample) == "on_hold")
+    .map(sample => sample.id)
+}
+
 fn Model.next_plan(self, read_type: ReadType, capacity: Int) -> List<Place> {
   var places = List<Place>(), tags = List<Text>()
   for kind in [Kind.top_up, :initial] {
     for (sample, reads) in @queue(read_type, kind) {
       planned_reads = min(reads, capacity - places.sum(place => place.planned_reads))
       if planned_reads == 0 or not tags.all(tag => can_tell_apart(tag, sample.tag)) { continue }
+      if kind == :top_up and planned_reads < @policies[Int(read_type)].minimum { return places }
       places.push(Place { sample_id: sample.id, kind, planned_reads })
       tags.push(sample.tag)
     }
   }
 
-  places.sorted_by(place => place.sample_id)
+  places
 }
 
 data Line is Json {
@@ -208,7 +252,8 @@ fn Model.order(edit self, owner: Researcher, read_type: ReadType, intake: Intake
     _ => (tag_pool[rng.below(tag_pool.size)][..], [3, 10, 10, 30][rng.below(4)]),
   )
   placed = lab.order(@researchers[Int(owner)], @read_type_ids[Int(read_type)], wanted)
-  order = Order { id: placed.id, owner, read_type, rate: @rates[Int(read_type)] }
+  (rate, tolerance) = (@rates[Int(read_type)], @policies[Int(read_type)].tolerance)
+  order = Order { id: placed.id, owner, read_type, rate, tolerance }
   @orders.push(order)
   for at, (tag, ordered) in wanted {
     @samples.push(Sample { id: placed.sample_ids[at], order, tag, ordered })
@@ -234,12 +279,33 @@ fn Model.check(edit self, who: Checker, pick: Pick, has_passed: Bool) {
   if not is_refused { @samples[at].intake = intake }
 }
 
-// Returns whether there was anything to run.
+fn Model.set_policy(edit self, read_type: ReadType, policy: Policy) {
+  var body = json.object()
+    .int("tolerance_percent", policy.tolerance)
+    .int("margin_percent", policy.margin)
+    .int("min_top_up_reads", policy.minimum)
+  if policy.limit is some(limit) { body = body.int("max_top_ups", limit) }
+  expect lab.set_policy(@tess, @read_type_ids[Int(read_type)], body.finish()).status() == 204
+  @policies[Int(read_type)] = policy
+}
+
+fn Model.release(edit self, id: Int) {
+  at = @samples.find_where(sample => sample.id == id) else panic("no such sample")
+  is_held = @status(@samples[at]) == "on_hold"
+  expect @tess.post("/samples/{id}/release", "").status() == if is_held { 204 } else { 409 }
+  if is_held { @samples[at].released_until = @top_ups(@samples[at]) + 1 }
+}
+
+// Returns whether a run was planned.
 fn Model.plan(edit self, read_type: ReadType, capacity: Capacity) -> Bool {
-  places = @next_plan(read_type, capacity.reads)
+  places = @next_plan(read_type, capacity.reads).sorted_by(place => place.sample_id)
   reply = lab.try_plan(@tess, @read_type_ids[Int(read_type)], capacity.reads)
   expect reply.status() == if places.is_empty() { 409 } else { 201 }
-  if places.is_empty() { return false }
+  if places.is_empty() {
+    is_idle = Kind.all.all(kind => @queue(read_type, kind).is_empty())
+    expect reply.text_at("code") == if is_idle { "nothing_to_run" } else { "capacity_too_small" }
+    return false
+  }
 
   id = reply.int_at("id")
   expect list_at<Place>(@tess.get("/runs/{id}"), "samples") == places
@@ -283,6 +349,7 @@ fn Model.take_step(edit self, step: Step) {
       expect @tess.put("/read-types/{@read_type_ids[Int(read_type)]}/price", body).status() == 204
       @rates[Int(read_type)] = rate
     }
+    :set_policy(read_type, policy) => @set_policy(read_type, policy)
     :plan(read_type, capacity) => _ = @plan(read_type, capacity)
     :sequence(read_type, capacity, seed) => if @plan(read_type, capacity) { @load_uneven(0, seed) }
     :load(pick, seed) => @load_uneven(pick, seed)
@@ -300,6 +367,11 @@ fn Model.take_step(edit self, step: Step) {
       reply = @researchers[Int(who)].post("/samples/{@samples[at].id}/stop", "")
       expect reply.status() == if is_theirs { 204 } else { 404 }
       if is_theirs { @samples[at].is_stopped = true }
+    }
+    :release(pick) => if picked(@samples.size, pick) is some(at) { @release(@samples[at].id) }
+    :release_held(pick) => {
+      held = ReadType.all.flat_map(read_type => @held(read_type))
+      if picked(held.size, pick) is some(at) { @release(held[at]) }
     }
     :compare(owner, first, second) => @compare(owner, [first, second])
     :restart => {
@@ -350,9 +422,7 @@ fn Model.expect_shown_to(self, who: Researcher) {
   }
 
   comparisons = @comparisons.filter(each => each.owner == who).map(comparison => {
-    short = own.filter(
-      sample => comparison.sample_ids.has(sample.id) and @usable(sample) < sample.ordered
-    )
+    short = own.filter(sample => comparison.sample_ids.has(sample.id) and @is_short(sample))
     ShownComparison { is_ready: short.is_empty(), held_up_by: short.map(sample => @shown(sample)) }
   })
 
@@ -364,6 +434,7 @@ fn Model.expect_all_shown(self) {
   for who in Researcher.all { @expect_shown_to(who) }
   for read_type in ReadType.all {
     shown = @tess.get("/read-types/{@read_type_ids[Int(read_type)]}/queue")
+    expect list_at<Int>(shown, "on_hold") == @held(read_type)
     for kind in Kind.all {
       queue = @queue(read_type, kind)
       expect shown.int_at("{kind.name}.samples") == queue.size
@@ -373,26 +444,32 @@ fn Model.expect_all_shown(self) {
 }
 
 // Whatever has happened, runs that give what was planned leave no sample short, unless it's stopped
-// or unchecked.
+// or unchecked. Staff only have to release those that the queue lists as on hold.
 fn Model.expect_nothing_forgotten(edit self) {
   for at in 0..@runs.size {
     if @runs[at].state == :planned { @load(at, planned => planned) }
   }
 
   for read_type in ReadType.all {
-    while @plan(read_type, :ample) { @load(@runs.size - 1, planned => planned) }
+    loop {
+      queue = @tess.get("/read-types/{@read_type_ids[Int(read_type)]}/queue")
+      for id in list_at<Int>(queue, "on_hold") { @release(id) }
+      if not @plan(read_type, :ample) { break }
+      @load(@runs.size - 1, planned => planned)
+    }
   }
 
   for order in @orders {
     shown = @tess.get("/orders/{order.id}")
     ordered = @samples.filter(sample => sample.order == order)
     for at, sample in ordered {
-      is_filled = shown.int_at("samples.{at}.usable_reads") >= sample.ordered
+      usable = shown.int_at("samples.{at}.usable_reads")
+      is_filled = 100 * usable >= (100 - order.tolerance) * sample.ordered
       expect is_filled or sample.is_stopped or sample.intake == :pending
     }
 
-    expect shown.json_at("is_complete")
-      == "{ordered.all(sample => @usable(sample) >= sample.ordered)}"
+    expect shown.int_at("tolerance_percent") == order.tolerance
+    expect shown.json_at("is_complete") == "{not ordered.any(sample => @is_short(sample))}"
   }
 }
 
@@ -470,4 +547,23 @@ test "long histories agree with a plain model" {
   set_time_limit(5m)
   var rng = random.new(each(0..6))
   play(List.filled_by(120, _ => random_step(edit rng)))
+}
+
+test "long histories with changing policies and releases agree with a plain model" {
+  set_time_limit(5m)
+  var rng = random.new(each(6..12))
+  play(List.filled_by(120, at => {
+    if at % 15 == 0 {
+      read_type = if rng.chance(0.75) { ReadType.paired } else { :single }
+      return :set_policy(read_type, Policy.all[rng.below(Policy.all.size)])
+    }
+
+    match rng.below(100) {
+      0..=2 => :release(rng.below(12))
+      3..=14 => :release_held(rng.below(12))
+      15..=24 => :order(Researcher.all[rng.below(2)], :paired, :passed, rng.below(1_000))
+      25..=34 => :sequence(:paired, :ample, rng.below(1_000))
+      else => random_step(edit rng)
+    }
+  }))
 }
