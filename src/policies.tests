@@ -1,4 +1,5 @@
 import keys
+import tasks
 import server/scenarios { TestClient }
 import server/test_db
 import ./database
@@ -385,5 +386,52 @@ test "a read type, an order and a sample that were stored before policies have t
     expect tess.get("/orders/1").int_at("tolerance_percent") == 0
     expect state(tess) == "on_hold, 4 missing" and bill(tess) == 60
     expect release(tess) == 204 and lab.plan(tess, 1).sample_ids == [1]
+  })
+}
+
+// ## Callers who act at once
+test "of two releases at once, one is refused, and the sample gets one more top-up" {
+  with_server(() => {
+    (tess, ann) = held_sample()
+    staff = [tess, technician("tom")]
+    statuses = simulate(only: [], () => tasks.map_index(2, i => release(staff[i])))
+    expect statuses.sorted() == [204, 409]
+    _ = sequence(tess, [10])
+    expect state(ann) == "on_hold, 80 missing"
+  })
+}
+
+test "a release and a stop at once leave the sample stopped" {
+  with_server(() => {
+    (tess, ann) = held_sample()
+    statuses = simulate(only: [], () => tasks.map_index(2, i => {
+      if i == 0 { release(tess) } else { ann.post("/samples/1/stop", "").status() }
+    }))
+
+    expect statuses == [204, 204] or statuses == [409, 204]
+    expect state(ann) == "stopped, 90 missing" and queue(tess) == only_held([])
+  })
+}
+
+test "a plan that's made as the policy changes follows all of the old one or all of the new" {
+  with_server(() => {
+    (tess, _) = ordered(["AA", "CC"])
+    _ = sequence(tess, [60, 60])
+    tom = technician("tom")
+    statuses = simulate(only: [], () => tasks.map_index(2, i => {
+      reply = if i == 0 {
+        set_policy(tess, 1, `{"min_top_up_reads":60}`)
+      } else {
+        lab.try_plan(tom, 1, 90)
+      }
+
+      reply.status()
+    }))
+
+    expect statuses == [204, 201]
+    shown = tom.get("/runs/2")
+    reads =
+      List.filled_by(shown.int_at("samples.size"), at => shown.int_at("samples.{at}.planned_reads"))
+    expect reads == [50, 40] or reads == [60]
   })
 }
