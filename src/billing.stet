@@ -1,5 +1,6 @@
 // Who pays for each of a sample's runs, and how much.
 import json { Json }
+import ./policies { Policy }
 import ./progress { Intake, Kind, Placement, Progress, Reads }
 
 // In cents for a million reads. The limit keeps a price times any number of reads inside an Int.
@@ -107,4 +108,8 @@ pub proof fn a_correction_only_waives_top_ups(sample: Progress, price: Price) {
       due == before[at]
     }
   }
+}
+
+pub proof fn a_policy_never_changes_a_bill(sample: Progress, policy: Policy, price: Price) {
+  claim charges(Progress { ..sample, policy }, price) == charges(sample, price)
 }

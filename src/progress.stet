@@ -261,3 +261,29 @@ pub proof fn a_correction_keeps_its_place(sample: Progress) {
   spec corrected = Progress { ..sample, intake: :passed }
   claim corrected.status() == sample.status() and corrected.need() == sample.need()
 }
+
+pub proof fn a_policy_never_changes_what_is_complete(sample: Progress, policy: Policy) {
+  claim (Progress { ..sample, policy }.status() == :complete) == (sample.status() == :complete)
+}
+
+// Only the prover uses this. Whatever the limit becomes, a released sample waits for a top-up.
+pub fn a_release_outlasts_any_policy(take sample: Progress, policy: Policy) -> Bool {
+  claim result
+
+  if not sample.release() { return true }
+  sample.policy = policy
+  sample.need() is some(need) and need.kind == :top_up
+}
+
+// Only the prover uses this. A failed run doesn't use a release up, and one good top-up does.
+pub fn a_release_is_for_one_top_up(take sample: Progress, run: Placement) -> Bool {
+  claim result
+
+  if run.kind != :top_up or not sample.release() { return true }
+  sample.placements.push(run)
+  match run.run_state {
+    :planned => sample.status() == :planned
+    :failed => sample.status() == :waiting
+    :good => sample.status() is :complete | :on_hold
+  }
+}

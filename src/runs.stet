@@ -35,6 +35,7 @@ fn requests(candidates: [Sample]) -> List<Slot> {
     slot.sample_id == sample.id
       and slot.tag == sample.tag
       and sample.progress.need() == Need { kind: slot.kind, reads: slot.reads }
+      and (slot.kind == :initial or slot.reads >= sample.progress.policy.min_top_up_reads)
   }
 
   candidates.filter_map(sample => {
@@ -72,6 +73,32 @@ fn held_ids(candidates: [Sample]) -> List<Int> {
     == candidates.filter(sample => progress.is_held(sample.progress)).map(sample => sample.id)
 
   candidates.filter(sample => sample.progress.status() == :on_hold).map(sample => sample.id)
+}
+
+pub proof fn no_short_sample_is_forgotten(candidates: [Sample]) {
+  claim every sample in candidates {
+    if progress.is_short(sample.progress) {
+      sample.progress.is_stopped
+        or sample.progress.intake == :pending
+        or sample.progress.placements.any(each => each.run_state == :planned)
+        or requests(candidates).any(slot => slot.sample_id == sample.id)
+        or held_ids(candidates).has(sample.id)
+    }
+  }
+}
+
+pub proof fn no_held_sample_is_planned(
+  candidates: [Sample],
+  capacity: PositiveReads,
+  min_top_up: PositiveReads,
+) {
+  require every sample in candidates { sample.progress.policy.min_top_up_reads == min_top_up }
+
+  claim every slot in planner.plan(requests(candidates), capacity, min_top_up) {
+    any sample in candidates {
+      sample.id == slot.sample_id and not progress.is_held(sample.progress)
+    }
+  }
 }
 
 fn show_queue(staff: Staff<Text>, edit tx: Tx, id: Int) -> Queue {
