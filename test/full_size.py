@@ -143,6 +143,50 @@ def check_corrections():
     assert bills() == [60_000, 60_000, 100_000, 100_000]
 
 
+def check_policies():
+    """The largest policy, and a full run that's put on hold, with two servers releasing one of it."""
+    read_type = call(ADMIN, "POST", "/read-types", {"name": "2x50", "cents_per_million": 10**6})["id"]
+
+    def set_policy(**policy):
+        call(ADMIN, "PUT", f"/read-types/{read_type}/top-up-policy", policy)
+
+    def plan():
+        return call(ADMIN, "POST", "/runs", {"read_type_id": read_type, "capacity": MOST_READS})
+
+    def queue():
+        return call(ADMIN, "GET", f"/read-types/{read_type}/queue")
+
+    def release(port):
+        try:
+            return call(ADMIN, "POST", f"/samples/{ids[0]}/release", port=port) or 204
+        except urllib.error.HTTPError as refusal:
+            return refusal.code
+
+    set_policy(tolerance_percent=20, margin_percent=200, min_top_up_reads=MOST_READS, max_top_ups=100)
+    ids = []
+    for first in [0, 1000]:
+        samples = [{"name": "seed", "tag": tag(first + at), "reads_ordered": READS} for at in range(1000)]
+        order = call(ADMIN, "POST", "/orders", {"name": "seeds", "read_type_id": read_type, "samples": samples})
+        call(ADMIN, "POST", "/intake-checks", {"passed": order["sample_ids"]})
+        ids += order["sample_ids"]
+
+    sequence(plan(), READS * 4 // 5 - 1)
+    assert queue()["top_up"] == {"samples": 2000, "reads": 2000 * MOST_READS}
+
+    set_policy(max_top_ups=1)
+    sequence(plan(), 0)
+    nothing = {"samples": 0, "reads": 0}
+    assert queue() == {"top_up": nothing, "initial": nothing, "on_hold": ids}
+
+    with ThreadPoolExecutor() as pool:
+        assert sorted(pool.map(release, PORTS)) == [204, 409]
+    top_up = plan()
+    assert top_up["sample_ids"] == ids[:1]
+    sequence(top_up, 1)
+    assert call(ADMIN, "GET", f"/samples/{ids[0]}")["status"] == "complete"
+    assert queue()["on_hold"] == ids[1:]
+
+
 servers = [
     subprocess.Popen([os.environ["PROGRAM"]], env={**os.environ, "PORT": str(port), "ADMIN_TOKEN": ADMIN})
     for port in PORTS
@@ -153,6 +197,7 @@ try:
     check()
     check_backlog()
     check_corrections()
+    check_policies()
 finally:
     for server in servers:
         server.terminate()
