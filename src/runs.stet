@@ -15,8 +15,8 @@ import ./read_types
 import ./samples { Sample }
 
 pub fn add_routes(edit router: http.Router<Text>) {
-  // These two read every waiting sample of a read type.
-  router.with(http.Options { cpu: 10s }, group => {
+  // These two read every waiting or held sample of a read type.
+  router.with(http.Options { cpu: 10s, memory: 512 << 20 }, group => {
     group.query("GET /read-types/:id/queue", show_queue)
     group.change("POST /runs", plan_run)
   })
@@ -46,14 +46,15 @@ fn requests(candidates: [Sample]) -> List<Slot> {
 
 // The condition leaves out the lab's finished work, so that it isn't loaded. It repeats the rule
 // for being short where no proof can see it, so runs.tests compares it with `need` on every short
-// history.
+// history. With a join in place of the array, Postgres scans every read type's samples.
 fn unfinished(edit tx: Tx, staff: Staff<Text>, read_type_id: Int) -> List<Sample> {
   lab = access.whole_lab(staff)
   samples.load(edit tx, lab, """
     intake <> 'pending' and not is_stopped
+    and order_id = any(array(
+      select orders.id from {lab.orders} where orders.read_type_id = {read_type_id}))
     and exists (
-      select 1 from {lab.orders}
-      where orders.id = sample.order_id and orders.read_type_id = {read_type_id}
+      select 1 from {lab.orders} where orders.id = sample.order_id
       and (100 - orders.tolerance_percent) * sample.reads_ordered > 100 * (
         select coalesce(sum(placement.reads), 0) from {lab.placements()}
         where placement.sample_id = sample.id and placement.run_state = 'good'))
