@@ -1,7 +1,9 @@
 # Sequencing top-up orders
 A lab's HTTP service, on Postgres. Researchers order a number of reads for each sample. Technicians
 plan runs and load their results. The service totals each sample's usable reads, puts those that
-fell short into the next run, decides who pays, and shows which samples hold up each comparison.
+fell short into the next run, decides who pays, and shows which samples hold up each comparison. Each
+read type's top-up policy says how close is enough, how large a top-up is, and how many a sample gets
+before it's put on hold.
 
 ## Running it
 Postgres 14 or later has to be installed. This starts a development database too:
@@ -56,22 +58,37 @@ A list takes `limit`, and `after` from the last page's `next`. A write that's se
 same `Idempotency-Key` header within a day is only done once, apart from making a token. NOTES.md has
 the finer rules, such as who pays for what.
 
+A build from before top-up policies still runs on this database, but ignores them. So set a policy
+only once every copy of the server has been replaced.
+
 ## What's proved, and what isn't
 ### Proved
 These hold of the functions that make each decision, for any history of runs:
 - **Plans.** No two samples in a plan have tags that clash, and tags clash exactly when there's no
   base that both have and at which they differ. A plan stays within its capacity. Each sample in it
-  gets what it asked for, except that the last may get less if that fills the run.
+  gets what it asked for, except that the last may get less if that fills the run. No plan has a
+  held sample, or a top-up below the minimum. A plan is only empty if nothing is waiting, or if a
+  top-up is and the capacity is under the minimum.
 - **The queue.** Each waiting sample that was found asks for just what it needs. While a plan has
-  room, only a clash keeps one out. None loses its tag or its room to a sample that's behind it,
-  where top-ups go first and then the oldest.
+  room, only a clash keeps one out, unless a top-up's tag would fit and that room is under the minimum.
+  None loses its tag or its room to a sample that's behind it, where top-ups go first and then the
+  oldest. Each short sample that was found is waiting or listed as on hold, unless it's unchecked,
+  stopped or already planned.
 - **Yield.** A sample's usable reads are exactly those of its good runs. It's shown as complete
-  exactly when they reach its order, and an order is when all of its samples are. One that's short
-  asks for more, unless it's unchecked, stopped or already planned.
-- **Top-ups.** What good runs fell short by, and no later top-up has made up, is asked for as a top-up.
-  All else that's missing is asked for as initial reads, and first. So long as earlier runs stand,
-  what a good run was planned for doesn't come back as initial reads, however few it gives. A waiting
-  sample is complete after two runs at most, if they give what it asks for.
+  exactly when they're within its order's tolerance, and an order is when all of its samples are. Its
+  missing reads are the gap to the full order.
+- **Top-ups.** What good runs fell short by, and no later top-up has made up, is left to a top-up.
+  All else that's missing is asked for as initial reads, and first. A top-up asks for the least amount
+  that covers what's missing with its margin and meets the minimum, up to a trillion. So long as
+  earlier runs stand, what a good run was planned for doesn't come back as initial reads, however few
+  it gives. If runs give a waiting sample what it asks for, it's complete after two at most, unless
+  it's put on hold before its top-up.
+- **Holds.** A sample is on hold exactly when it would be waiting for a top-up, has had as many good
+  ones as the limit allows, and has no release left. Only such a sample can be released, and it then
+  waits for a top-up whatever the policy becomes. A failed top-up leaves it waiting. After a good one
+  it's complete or on hold again, if the policy is unchanged.
+- **Policies.** Changing a sample's policy changes neither its charges nor whether it's complete. That
+  its tolerance is loaded from its order, and not from the policy, is only tested.
 - **Bills.** Each run of each sample has a line, and the total is their sum. Runs fill an order oldest
   first, and the customer pays the price for just the reads that do. A failed run costs nothing, and
   nor does a top-up of a sample that passed intake. The payer that's shown for a next run follows the
@@ -82,7 +99,7 @@ These hold of the functions that make each decision, for any history of runs:
 - **Comparisons.** One is held up by exactly those of its samples that are short, and is ready only if
   there are none.
 
-The proofs stop at the database. They take as given the samples, runs and price that a handler loads,
+The proofs stop at the database. They take as given the samples, runs, price and policy that a handler loads,
 and say nothing of what it saves or of the JSON that it sends. They cover calls that return.
 
 ### Checked at run time
@@ -97,13 +114,16 @@ Whichever route writes to it, the database refuses:
 - a second token for the admin who has `ADMIN_TOKEN`.
 
 ### Only tested
-- **Finding the waiting samples.** That query has its own copy of the rule for usable reads, so that
+- **Finding the waiting samples.** That query has its own copy of the rule for being short, so that
   finished work isn't loaded. src/runs.tests compares it with the proved rule on 1,736 histories,
-  which have up to two finished runs each.
+  which have up to two finished runs each, at tolerances of 0 and 7 percent.
 - **Loading and saving rows,** which includes keeping read types apart, the order of a sample's runs,
-  an order's price, and the queue's totals. src/model.tests compares the server with a plain model, on
-  generated histories of up to 20 steps and six of 120. They have two researchers, two read types,
-  tags of several lengths, changed prices, corrected intake checks and results, and restarts.
+  an order's price and tolerance, releases, the queue's totals and the order of its held ids.
+  src/model.tests compares the server with a plain model, on generated histories of up to 20 steps and
+  twelve of 120. They have two researchers, two read types, tags of several lengths, changed prices
+  and policies, releases, corrected intake checks and results, and restarts.
+- **Setting a policy.** src/policies.tests checks its ranges and defaults, that it leaves a planned run
+  alone, and that rows stored before policies have the defaults.
 - **Who may see and do what.** src/main.tests tries each route as another researcher, apart from making
   a token, which src/accounts.tests covers. It also plays a scene twice, with different orders and
   results for one researcher, and expects another to be sent the same replies and refusals.
@@ -112,7 +132,9 @@ Whichever route writes to it, the database refuses:
   corrected. The model's histories have corrections by both kinds of staff.
 - **Callers who act at once, and faults.** Plans race each other, and results race a plan, a cancel
   and a failing of their run, in a few orders each. A correction races results and other intake
-  checks. Results are also loaded under simulated faults.
+  checks. A release races another and a stop, and a new policy races a plan. Results are also loaded
+  under simulated faults.
 - **Size.** test/full_size.py sends the largest requests to two real servers, and plans a run from a
   backlog of 80,000 samples. Planning slows as a read type's waiting and finished samples grow. It has
-  taken about 4 s with 300,000 waiting, or with 500,000 finished.
+  taken about 4 s with 300,000 waiting, or with 500,000 finished. It runs out of memory at about
+  1.3 million that are waiting or on hold, and sooner if they have long names or many runs.
