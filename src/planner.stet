@@ -82,8 +82,9 @@ pub fn plan(waiting: [Slot], capacity: PositiveReads, min_top_up: PositiveReads)
   queue = waiting.sorted_by(slot => (slot.kind != :top_up, slot.sample_id))
   var slots = List<Slot>(), room: Int = capacity, seen = Set<Tag>()
   for at, asked in queue {
-    // While there's room, every slot is whole, and only a clash has kept a sample out.
     invariant room == capacity - total_reads(slots)
+
+    // While there's room, every slot is whole, and only a clash has kept a sample out.
     invariant every i, slot in slots { waiting.has(slot) or (i == slots.size - 1 and room == 0) }
     invariant every earlier in queue[..at] { slots.any(slot => tags.clash(slot.tag, earlier.tag)) }
     invariant every slot in slots {
