@@ -1,10 +1,13 @@
 # Notes
 
 ## Open questions about the spec
-None.
+- What should happen if a corrected tag clashes with another in the sample's planned run? The ticket
+  lets any planned sample be corrected and stay in its run, which would break rule 1. For now that's
+  refused, and staff can cancel the plan, correct the tag and plan again. The other way would be to
+  take the sample out of the run, but it may be on the sequencer by then.
 
 ## Rules that must always hold
-1. Two samples with the same tag never share a planned run.
+1. Two samples with the same tag never share a planned run, even after a tag is corrected.
 2. Reads from a failed run never count toward my order, even if it's only found to have failed later.
 3. I never pay for more reads than I ordered, or for reads that I didn't get.
 4. I never pay for a top-up of a sample that passed intake checks, even if that was only recorded
@@ -17,6 +20,8 @@ None.
 9. Once a sample is in a run, only an admin can change its intake check.
 10. Changing a policy never changes my existing order's bill, or which of its samples are complete.
 11. No new plan has a held sample, or a top-up below the minimum.
+12. Correcting a tag never changes my sample's usable reads or my bill.
+13. A finished run always shows the tags that it finished with.
 
 ## Other rules
 - A sample is complete once its usable reads are at least (100 − tolerance) percent of those ordered,
@@ -31,7 +36,7 @@ None.
 - Once a sample has such a run, any admin can still change failed to passed, even if it's complete or
   stopped. A technician gets 409, which says that an admin can. Passed to failed is 409 for everyone.
   A request with any refused change saves nothing.
-- A corrected sample is treated as if it had passed from the start, so its past, planned and future
+- A sample that's passed late is treated as if it had from the start, so its past, planned and future
   top-ups are the lab's. Its other charges, reads, status, place in the queue and plans don't change.
 - A customer pays for usable reads as they arrive, up to the amount ordered, and not a flat price. A
   sample that passed intake and got 60 of its 100 reads costs 60 reads, even once it's topped up.
@@ -53,6 +58,12 @@ None.
 - Samples can share a run if they have the same read type, and tags that differ by even one base.
 - Tags also clash if each index of one begins like the other's for as long as both go, as `ACGT` does
   with `ACGTAA+CC`. A tag has to be in capitals.
+- Staff can correct a sample's tag any number of times, whatever its status. Its planned run and later
+  plans take the new tag. Nothing else about it changes, and it doesn't count as a run or a release.
+  Sending the tag that it already has is always 204.
+- A new tag that clashes with another sample's in the same planned run is 409 `tag_clash`, and changes
+  nothing. So to swap two tags in a plan, one goes by way of a spare tag. A clash with any other sample
+  is allowed, and keeps the two in different runs from then on.
 - A top-up asks for `missing_reads` plus the margin, rounded up, or for the minimum if that's more,
   and never for over a trillion. Initial reads have no margin or minimum.
 - A sample that would be waiting for a top-up is on hold if it has had `max_top_ups` or more in good
@@ -72,7 +83,7 @@ None.
 - Failing a run is final, and can be done at any time. Bills and comparisons change to match, so a
   bill is a running total and not an invoice. Taking payment is left to the lab.
 - Reads are counted toward an order oldest run first. Each line of a bill is rounded down to a cent.
-- An order keeps the price that it was placed at, and can't be edited.
+- An order keeps the price that it was placed at, and can't be edited, apart from its samples' tags.
 - An account can have 10,000 orders and 10,000 comparisons. A number of reads is at most a trillion.
   Nothing else limits what an account stores, which can reach some 5 GB, or its rate of requests.
 - A researcher may tell how busy the lab is, from ids that are numbered across it and from a sample
