@@ -61,7 +61,7 @@ pub Migrations is db.Schema {
       message: "An account can place at most 10,000 orders.",
     ),
     // A placement has copies of its run's state and its sample's tag, so that unique keys can keep
-    // the rules about them. The foreign keys keep those copies true.
+    // the rules about them. A foreign key keeps the state true, and carry_tags_to_plans the tag.
     db.step(
       "create_run",
       """
@@ -222,5 +222,60 @@ pub Migrations is db.Schema {
         """,
     ),
     db.step("add_sample_release", "alter table sample add top_ups_at_release bigint"),
+    // A placement starts with its sample's tag, follows it while the run is planned, and then keeps
+    // it for good. A foreign key can't stop following, so these triggers replace the one on the
+    // tag.
+    db.step(
+      "carry_tags_to_plans",
+      """
+        create function carry_tag() returns trigger language plpgsql as $$ begin
+          update placement set tag = new.tag where sample_id = new.id and run_state = 'planned';
+          return null;
+        end $$;
+        create trigger a_plan_follows_a_tag after update of tag on sample for each row
+          execute function carry_tag()
+        """,
+    ),
+    db.step(
+      "guard_placed_tags",
+      """
+        create function check_added_tags() returns trigger language plpgsql as $$ begin
+          if exists (
+            select 1 from added where tag <> (select tag from sample where id = added.sample_id))
+          then raise check_violation using constraint = tg_name;
+          end if;
+          return null;
+        end $$;
+        create trigger a_placement_has_its_samples_tag after insert on placement
+          referencing new table as added execute function check_added_tags();
+
+        create function check_changed_tag() returns trigger language plpgsql as $$ begin
+          if old.run_state <> 'planned'
+            or new.tag <> (select tag from sample where id = new.sample_id)
+          then raise check_violation using constraint = tg_name;
+          end if;
+          return null;
+        end $$;
+        create trigger only_a_plan_follows_a_tag after update of tag on placement for each row
+          execute function check_changed_tag()
+        """,
+    ),
+    db.step(
+      "drop_tag_foreign_key",
+      "alter table placement drop constraint placement_sample_id_tag_fkey",
+    ),
+    // Only that foreign key needed this. It would make a correction lock the sample against the
+    // checks of its other one, and so deadlock with results that are being loaded.
+    db.step("drop_sample_tag_key", "alter table sample drop constraint sample_id_tag_key"),
+    // This replaces a_sample_keeps_its_terms, which also fixed the tag.
+    db_rules.on_update(
+      "a_sample_keeps_its_order_and_stop",
+      "sample",
+      """
+        (new.order_id, new.reads_ordered) = (old.order_id, old.reads_ordered)
+        and (new.is_stopped or not old.is_stopped)
+        """,
+    ),
+    db_rules.drop("a_sample_keeps_its_terms"),
   ]
 }

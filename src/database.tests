@@ -68,15 +68,41 @@ test "the database refuses to rewrite what was ordered or run, whatever writes t
     expect tess.post("/samples/1/stop", "").status() == 204
 
     expect refusing_key("update orders set cents_per_million = 7") == "an_order_is_final"
-    expect refusing_key("update sample set reads_ordered = 200") == "a_sample_keeps_its_terms"
-    expect refusing_key("update sample set is_stopped = false") == "a_sample_keeps_its_terms"
+    sample_rule = "a_sample_keeps_its_order_and_stop"
+    expect refusing_key("update sample set reads_ordered = 200") == sample_rule
+    expect refusing_key("update sample set is_stopped = false") == sample_rule
     expect refusing_key("update run set state = 'planned'") == "a_run_is_planned_once"
 
     // A placement's copies can't drift from its run and its sample.
     expect tess.post("/runs/1/fail", "").status() == 204
     expect refusing_key("update placement set run_state = 'good'")
       == "placement_run_id_run_state_fkey"
-    expect refusing_key("update placement set tag = 'CC'") == "placement_sample_id_tag_fkey"
+    expect refusing_key("update placement set tag = 'CC'") == "only_a_plan_follows_a_tag"
+  })
+}
+
+test "the database has a plan follow its sample's tag and a finished run keep its own" {
+  with_server(() => {
+    (tess, read_type) = (lab.technician(), lab.add_read_type())
+    _ = lab.passed_order(lab.researcher("ann"), read_type, [("AA", 100), ("CC", 100), ("CC", 100)])
+    expect lab.load(tess, lab.plan(tess, read_type).id, [(1, 60), (2, 60)]).status() == 204
+    expect tess.post("/runs/{lab.plan(tess, read_type).id}/fail", "").status() == 204
+    expect lab.plan(tess, read_type).sample_ids == [1, 2]
+
+    expect refusing_key("update sample set tag = 'CC' where id = 1") == "tag_once_in_a_run"
+    expect refusing_key("update sample set tag = 'GG' where id = 1") is none
+    for (run, kept, other) in [(1, "AA", "GG"), (2, "AA", "GG"), (3, "GG", "AA")] {
+      expect refusing_key(
+        "update placement set tag = {other} where sample_id = 1 and run_id = {run}"
+      ) == "only_a_plan_follows_a_tag"
+      expect tess.get("/runs/{run}").text_at("samples.0.tag") == kept
+    }
+
+    expect refusing_key("""
+      insert into placement (run_id, sample_id, tag, kind, planned_reads)
+      values (3, 3, 'TT', 'initial', 1)
+      """)
+      == "a_placement_has_its_samples_tag"
   })
 }
 
