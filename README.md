@@ -46,6 +46,7 @@ and admins, see everyone's.
 | `GET /samples?intake=`, `/samples/:id` | owner, staff | A `status` is `awaiting_intake`, `waiting`, `on_hold`, `planned`, `complete` or `stopped`. A waiting sample's `next_run` says what it needs and who pays |
 | `POST /samples/:id/stop` | owner, staff | Keeps the sample out of any further run |
 | `POST /samples/:id/release` | staff | Gives a sample that's on hold one more top-up |
+| `PUT /samples/:id/tag` | staff | Corrects the sample's `tag`, whatever its status. Its planned run shows the new one, and finished runs keep theirs. A tag that clashes with another in its planned run is 409 `tag_clash` |
 | `POST /intake-checks` | staff | Records the ids that `passed` and that `failed`. Once a sample is in a run, only an admin can change its check, and only from failed to passed, which takes its top-ups off the bill |
 | `GET /read-types/:id/queue` | staff | How many samples and reads are waiting, and the ids that are `on_hold`, lowest first |
 | `POST /runs`, `DELETE /runs/:id` | staff | Plans the next run, of `capacity` reads and up to 2,000 samples, or cancels a plan. With nothing waiting that's 409 `nothing_to_run`, and with no room for the first top-up's minimum, 409 `capacity_too_small` |
@@ -110,7 +111,8 @@ Whichever route writes to it, the database refuses:
 - a failed run that comes back, or a finished run that's canceled or goes back to being planned;
 - a change to an intake check once the sample is in a run, unless it's from failed to passed, in a
   transaction that the server has declared to be an admin's;
-- a change to an order, or to a sample's tag or amount, or a stop that's undone;
+- a change to a finished run's tags, or a tag in a planned run that isn't its sample's;
+- a change to an order, or to a sample's amount, or a stop that's undone;
 - a second token for the admin who has `ADMIN_TOKEN`.
 
 ### Only tested

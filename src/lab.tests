@@ -74,6 +74,10 @@ pub fn check_in(client: TestClient, passed: [Int] = [], failed: [Int] = []) -> R
   client.post("/intake-checks", json.object().put("passed", passed).put("failed", failed).finish())
 }
 
+pub fn correct_tag(client: TestClient, sample: Int, tag: Str) -> Reply {
+  client.put("/samples/{sample}/tag", json.object().text("tag", tag).finish())
+}
+
 // Places an order whose samples all pass intake.
 pub fn passed_order(client: TestClient, read_type: Int, samples: [(Str, Int)]) -> Placed {
   placed = order(client, read_type, samples)

@@ -27,9 +27,10 @@ fn set_up_researcher(name: Str) -> Customer {
   _ = lab.load(tess, lab.plan(tess, read_type).id, held.map(id => (id, 0)))
   _ = tess.post("/samples/{held[0]}/release", "")
 
-  _ = lab.passed_order(client, read_type, [("GG", 100)])
+  mistyped = lab.passed_order(client, read_type, [("GG", 100)]).sample_ids[0]
   _ = tess.delete("/runs/{lab.plan(tess, read_type).id}")
   _ = lab.plan(tess, read_type)
+  _ = lab.correct_tag(tess, mistyped, "GT")
   for path in ["/orders", "/samples", "/comparisons"] {
     _ = client.get("{path}?after={client.get("{path}?limit=1").text_at("next")}")
   }
@@ -42,6 +43,7 @@ fn set_up_researcher(name: Str) -> Customer {
       "/runs/*",
       "/intake-checks",
       "POST /samples/:id/release",
+      "PUT /samples/:id/tag",
       "POST /read-types",
       "/read-types/:id/*",
     ],
@@ -50,7 +52,7 @@ fn set_up_researcher(name: Str) -> Customer {
       ([client], "select * from placement"),
       ([client], "select * from run"),
       ([client], "select * from read_type"),
-      ([client], "select id, intake from sample where intake <> 'pending'"),
+      ([client], "select id, intake, tag from sample where intake <> 'pending'"),
       ([client], "select id, top_ups_at_release from sample where top_ups_at_release is not null"),
       ([client, tess], "select id, role, token_hash::text from account"),
     ],

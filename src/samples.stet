@@ -1,4 +1,4 @@
-// Samples: their progress, their intake checks, and stopping or releasing them.
+// Samples: their progress, their tags and intake checks, and stopping or releasing them.
 import error
 import json { Json }
 import sql { Row }
@@ -17,6 +17,7 @@ pub fn add_routes(edit router: http.Router<Text>) {
   router.query("GET /samples/:id", show_sample)
   router.change("POST /samples/:id/stop", stop)
   router.change("POST /samples/:id/release", release)
+  router.change("PUT /samples/:id/tag", correct_tag)
   router.change("POST /intake-checks", record_intake)
 }
 
@@ -155,6 +156,37 @@ fn release(staff: Staff<Text>, edit tx: Tx, id: Int) {
     update {lab.samples()} set top_ups_at_release = {sample.progress.top_ups_at_release}
     where id = {id}
     """)
+}
+
+data Tagged is Row { sample_id: Int, tag: Tag }
+
+// Returns the id of a sample in this planned run that keeps sample `id` from having `tag`.
+fn clashing_sample(run: [Tagged], id: Int, tag: Tag) -> Int? {
+  run.first_where(other => other.sample_id != id and tags.clash(other.tag, tag))?.sample_id
+}
+
+data NewTag is Json { tag: Tag }
+
+// The database carries the tag to the sample's planned run. It only refuses an equal tag there, so
+// this has to look for a clash.
+fn correct_tag(staff: Staff<Text>, edit tx: Tx, id: Int, new: NewTag) {
+  lab = access.whole_lab(staff)
+  current = error.found(tx.one<Text>("select tag from {lab.samples()} where id = {id}"))
+  if new.tag == current { return }
+
+  planned_run = tx.all<Tagged>("""
+    select sample_id, tag from {access.placements(staff)} where run_id = (
+      select run_id from {access.placements(staff)} where sample_id = {id} and run_state = 'planned')
+    order by sample_id
+    """)
+  if clashing_sample(planned_run, id, new.tag) is some(other) {
+    fail error.conflict(
+      "That tag clashes with sample {other}'s, in the same planned run. Correct that one or cancel the run first.",
+      code: "tag_clash",
+    )
+  }
+
+  tx.must_change("update {lab.samples()} set tag = {new.tag} where id = {id}")
 }
 
 type SampleIds = List<Int> where it.size <= 2_000

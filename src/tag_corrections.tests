@@ -1,0 +1,230 @@
+// Staff correct a sample's tag. The first seven tests are the cases that the lab gave.
+import keys
+import sql
+import server/scenarios { TestClient }
+import server/test_db
+import ./database
+import ./main
+import ./lab { load, plan, technician, with_server }
+
+with scenarios, Keys, keys.KeyChecks = lab.fake_keys()
+
+// Ann orders 100 reads of each of these, at a cent a read, and they pass intake. They're samples 1,
+// 2 and so on of order 1. Returns a technician and Ann.
+fn ordered(tags: [Str]) -> (TestClient, TestClient) {
+  (tess, ann) = (technician(), lab.researcher("ann"))
+  _ = lab.passed_order(ann, lab.add_read_type(), tags.map(tag => (tag, 100)))
+  (tess, ann)
+}
+
+fn correct(client: TestClient, tag: Str, sample: Int = 1) -> Int {
+  lab.correct_tag(client, sample, tag).status()
+}
+
+// Plans a run in which every sample gets `reads`.
+fn sequence(tess: TestClient, reads: Int) {
+  run = plan(tess, 1)
+  expect load(tess, run.id, run.sample_ids.map(id => (id, reads))).status() == 204
+}
+
+// The tags of the run or the order at `path`.
+fn tags_at(client: TestClient, path: Str) -> List<Text> {
+  shown = client.get(path)
+  List.filled_by(shown.int_at("samples.size"), at => shown.text_at("samples.{at}.tag"))
+}
+
+fn state(ann: TestClient) -> Text {
+  (shown, bill) = (ann.get("/samples/1"), ann.get("/orders/1/bill").int_at("total_cents"))
+  "{shown.text_at("tag")} {shown.text_at("status")}, {shown.int_at("usable_reads")} reads, {bill} cents"
+}
+
+test "a tag that's corrected before intake is the one that's run" {
+  with_server(() => {
+    (tess, ann) = (technician(), lab.researcher("ann"))
+    _ = lab.order(ann, lab.add_read_type(), [("ACGTACGT", 100)])
+    expect correct(tess, "ACGTACGA") == 204
+    expect state(ann) == "ACGTACGA awaiting_intake, 0 reads, 0 cents"
+    expect tags_at(ann, "/orders/1") == ["ACGTACGA"]
+
+    expect lab.check_in(tess, passed: [1]).status() == 204
+    expect tags_at(tess, "/runs/{plan(tess, 1).id}") == ["ACGTACGA"]
+  })
+}
+
+test "a planned run shows a corrected tag, and is otherwise as it was" {
+  with_server(() => {
+    (tess, ann) = ordered(["ACGTACGT", "GGGGTTTT"])
+    planned = tess.get("/runs/{plan(tess, 1).id}")
+    for at in 0..2 { expect planned.int_at("samples.{at}.planned_reads") == 100 }
+    expect correct(tess, "ACGTACGA+TTGGCCAA") == 204
+    expect tags_at(tess, "/runs/1") == ["ACGTACGA+TTGGCCAA", "GGGGTTTT"]
+    expect tess.get("/runs/1").body == planned.body.replace("ACGTACGT", "ACGTACGA+TTGGCCAA")
+
+    expect load(tess, 1, [(1, 100), (2, 100)]).status() == 204
+    expect state(ann) == "ACGTACGA+TTGGCCAA complete, 100 reads, 200 cents"
+    expect ann.get("/samples/2").text_at("status") == "complete"
+  })
+}
+
+test "a good run keeps the old tag, and the lab's top-up has the new one" {
+  with_server(() => {
+    (tess, ann) = ordered(["ACGTACGT"])
+    sequence(tess, 60)
+    expect correct(tess, "ACGTACGA") == 204
+    expect state(ann) == "ACGTACGA waiting, 60 reads, 60 cents"
+    expect ann.get("/samples/1").json_at("next_run") == `{"kind":"top_up","reads":40,"payer":"lab"}`
+
+    sequence(tess, 40)
+    expect tags_at(tess, "/runs/1") == ["ACGTACGT"] and tags_at(tess, "/runs/2") == ["ACGTACGA"]
+    expect state(ann) == "ACGTACGA complete, 100 reads, 60 cents"
+  })
+}
+
+test "a run keeps its tag when its results are loaded again, or it's failed later" {
+  with_server(() => {
+    (tess, ann) = ordered(["ACGTACGT"])
+    sequence(tess, 0)
+    expect correct(tess, "TGCATGCA") == 204
+    expect load(tess, 1, [(1, 100)]).status() == 204
+    expect state(ann) == "TGCATGCA complete, 100 reads, 100 cents"
+    expect tags_at(tess, "/runs/1") == ["ACGTACGT"]
+
+    expect tess.post("/runs/1/fail", "").status() == 204
+    expect tags_at(tess, "/runs/1") == ["ACGTACGT"]
+  })
+}
+
+test "a failed run keeps the tag that it had when it failed" {
+  with_server(() => {
+    (tess, ann) = ordered(["ACGTACGT"])
+    _ = plan(tess, 1)
+    expect correct(tess, "CCCCAAAA") == 204
+    expect tess.post("/runs/1/fail", "").status() == 204
+    expect correct(tess, "CCCCAAAT") == 204
+    expect state(ann) == "CCCCAAAT waiting, 0 reads, 0 cents"
+    expect ann.get("/samples/1").json_at("next_run")
+      == `{"kind":"initial","reads":100,"payer":"customer"}`
+
+    _ = plan(tess, 1)
+    expect tags_at(tess, "/runs/1") == ["CCCCAAAA"] and tags_at(tess, "/runs/2") == ["CCCCAAAT"]
+  })
+}
+
+test "a corrected tag neither releases a sample nor undoes its stop" {
+  with_server(() => {
+    (tess, ann) = ordered(["ACGTACGT"])
+    expect lab.set_policy(tess, 1, `{"max_top_ups":0}`).status() == 204
+    sequence(tess, 10)
+    expect state(ann) == "ACGTACGT on_hold, 10 reads, 10 cents"
+    expect correct(tess, "ACGTACGA") == 204
+    expect state(ann) == "ACGTACGA on_hold, 10 reads, 10 cents"
+
+    expect ann.post("/samples/1/stop", "").status() == 204
+    expect correct(tess, "ACGTACGC") == 204
+    expect state(ann) == "ACGTACGC stopped, 10 reads, 10 cents"
+  })
+}
+
+test "a bad tag, an unknown sample, a researcher and the same tag all change nothing" {
+  with_server(() => {
+    (tess, ann) = ordered(["ACGTACGT"])
+    for tag in ["acgtacga", "ACGT+", "", "A".repeat(33)] { expect correct(tess, tag) == 400 }
+    for body in [`{}`, `{"tag":null}`, `{"tag":"ACGTACGA","reads_ordered":5}`] {
+      expect tess.put("/samples/1/tag", body).status() == 400
+    }
+
+    expect correct(tess, "ACGTACGA", sample: 99) == 404
+    expect correct(ann, "ACGTACGA") == 403
+    expect correct(tess, "ACGTACGT") == 204
+    expect state(ann) == "ACGTACGT waiting, 0 reads, 0 cents"
+  })
+}
+
+test "runs that were stored before tags could be corrected keep theirs, unless they're planned" {
+  old_rows: List<Sql> = [
+    "insert into read_type (name, cents_per_million) values ('2x150', 1000000)",
+    """
+      insert into orders (researcher_id, name, read_type_id, cents_per_million)
+      values (1, 'leaf', 1, 1000000)
+      """,
+    """
+      insert into sample (order_id, name, tag, reads_ordered, intake)
+      values (1, 'leaf', 'AA', 100, 'passed')
+      """,
+    """
+      insert into run (read_type_id, capacity, state)
+      values (1, 100, 'good'), (1, 100, 'failed'), (1, 100, 'planned')
+      """,
+    """
+      insert into placement (run_id, run_state, sample_id, tag, kind, planned_reads, reads)
+      values (1, 'good', 1, 'AA', 'initial', 100, 60), (2, 'failed', 1, 'AA', 'top_up', 40, 0),
+        (3, 'planned', 1, 'AA', 'top_up', 40, 0)
+      """,
+  ]
+
+  // The first 24 steps end with add_sample_release.
+  test_db.run(main.main, database.Migrations.steps[..24], inserts: old_rows, () => {
+    admin = lab.admin()
+    expect correct(admin, "CC") == 204
+    expect [1, 2, 3].flat_map(run => tags_at(admin, "/runs/{run}")) == ["AA", "AA", "CC"]
+    expect state(admin) == "CC planned, 60 reads, 60 cents"
+  })
+}
+
+// ## Clashes
+test "a tag that clashes in the sample's planned run is refused until that's canceled" {
+  tag = each("GGTT+CA", "GGTT", "G", "GGTTA+C", "GG+CAT")
+  with_server(() => {
+    (tess, ann) = ordered(["ACGT", "GGTT+CA"])
+    planned = tess.get("/runs/{plan(tess, 1).id}").body
+    refusal = lab.correct_tag(tess, 1, tag)
+    expect refusal.status() == 409 and refusal.text_at("code") == "tag_clash"
+    expect refusal.contains("sample 2")
+    expect tess.get("/runs/1").body == planned and state(ann) == "ACGT planned, 0 reads, 0 cents"
+
+    // It's still first in the queue, so it's the other sample that waits.
+    expect tess.delete("/runs/1").status() == 204
+    expect correct(tess, tag) == 204
+    expect plan(tess, 1).sample_ids == [1] and plan(tess, 1).sample_ids == [2]
+  })
+}
+
+test "a clash is refused in a planned run whose samples are now complete or stopped" {
+  with_server(() => {
+    (tess, ann) = ordered(["AA"])
+    _ = lab.passed_order(lab.researcher("bo"), 1, [("CC", 100)])
+    sequence(tess, 60)
+    expect plan(tess, 1).sample_ids == [1, 2]
+    expect load(tess, 1, [(1, 100), (2, 60)]).status() == 204
+    expect tess.post("/samples/2/stop", "").status() == 204
+
+    expect correct(tess, "CC") == 409 and correct(tess, "A", sample: 2) == 409
+    expect correct(tess, "GG") == 204
+    expect state(ann) == "GG complete, 100 reads, 100 cents"
+    expect tags_at(tess, "/runs/2") == ["GG", "CC"]
+  })
+}
+
+test "a new tag may clash with the old one, or with any sample outside its planned run" {
+  with_server(() => {
+    (tess, _) = ordered(["AA", "CC", "GG", "TT"])
+    expect load(tess, plan(tess, 1, 200).id, [(1, 0), (2, 100)]).status() == 204
+    expect plan(tess, 1, 100).sample_ids == [1] and plan(tess, 1, 100).sample_ids == [3]
+    for tag in ["AAT", "CC", "GG", "TT"] {
+      expect correct(tess, tag) == 204
+      expect tags_at(tess, "/runs/1") == ["AA", "CC"] and tags_at(tess, "/runs/2") == [tag]
+    }
+  })
+}
+
+test "two tags in a plan can be swapped by way of a spare one" {
+  with_server(() => {
+    (tess, _) = ordered(["AA", "CC"])
+    _ = plan(tess, 1)
+    for (sample, tag) in [(1, "TT"), (2, "AA"), (1, "CC")] {
+      expect correct(tess, tag, sample) == 204
+    }
+
+    expect tags_at(tess, "/runs/1") == ["CC", "AA"]
+  })
+}
