@@ -39,7 +39,7 @@ type ReadType = paired | single
 type Intake = pending | passed | failed
 Intake is Json
 
-// This decides an order's tags and amounts, or a run's results.
+// This decides an order's tags and amounts, a corrected tag, or a run's results.
 type Seed = Int where 0 <= it <= 999
 
 // This counts back from the newest run or sample.
@@ -58,6 +58,8 @@ type Step =
   | stop(Researcher, Pick)
   | release(Pick)
   | release_held(Pick)
+  | correct_tag(Pick, Seed)
+  | correct_planned_tag(Pick, Seed)
   | compare(Researcher, Pick, Pick)
   | restart
 
@@ -80,7 +82,7 @@ Kind is Json
 type State = planned | good | failed
 State is Json
 
-data Place is Json { sample_id: Int, kind: Kind, planned_reads: Int, reads: Int = 0 }
+data Place is Json { sample_id: Int, tag: Text, kind: Kind, planned_reads: Int, reads: Int = 0 }
 data Run { id: Int, state: State, places: List<Place> }
 data Comparison { owner: Researcher, sample_ids: List<Int> }
 
@@ -198,7 +200,7 @@ fn Model.next_plan(self, read_type: ReadType, capacity: Int) -> List<Place> {
       planned_reads = min(reads, capacity - places.sum(place => place.planned_reads))
       if planned_reads == 0 or not tags.all(tag => can_tell_apart(tag, sample.tag)) { continue }
       if kind == :top_up and planned_reads < @policies[Int(read_type)].minimum { return places }
-      places.push(Place { sample_id: sample.id, kind, planned_reads })
+      places.push(Place { sample_id: sample.id, tag: sample.tag, kind, planned_reads })
       tags.push(sample.tag)
     }
   }
@@ -296,6 +298,25 @@ fn Model.release(edit self, id: Int) {
   if is_held { @samples[at].released_until = @top_ups(@samples[at]) + 1 }
 }
 
+fn Model.correct_tag(edit self, id: Int, seed: Seed) {
+  at = @samples.find_where(sample => sample.id == id) else panic("no such sample")
+  tag = tag_pool[seed % tag_pool.size]
+  is_refused = @runs.any(run => {
+    run.state == :planned
+      and run.places.any(place => place.sample_id == id)
+      and run.places.any(place => place.sample_id != id and not can_tell_apart(place.tag, tag))
+  })
+
+  expect lab.correct_tag(@tess, id, tag).status() == if is_refused { 409 } else { 204 }
+  if is_refused { return }
+  @samples[at].tag = tag
+  for edit run in @runs {
+    for edit place in run.places {
+      if run.state == :planned and place.sample_id == id { place.tag = tag }
+    }
+  }
+}
+
 // Returns whether a run was planned.
 fn Model.plan(edit self, read_type: ReadType, capacity: Capacity) -> Bool {
   places = @next_plan(read_type, capacity.reads).sorted_by(place => place.sample_id)
@@ -373,6 +394,13 @@ fn Model.take_step(edit self, step: Step) {
       held = ReadType.all.flat_map(read_type => @held(read_type))
       if picked(held.size, pick) is some(at) { @release(held[at]) }
     }
+    :correct_tag(pick, seed) => if picked(@samples.size, pick) is some(at) {
+      @correct_tag(@samples[at].id, seed)
+    }
+    :correct_planned_tag(pick, seed) => {
+      planned = @samples.flat_map(sample => @places(sample, :planned))
+      if picked(planned.size, pick) is some(at) { @correct_tag(planned[at].sample_id, seed) }
+    }
     :compare(owner, first, second) => @compare(owner, [first, second])
     :restart => {
       kill()
@@ -388,6 +416,7 @@ fn list_at<T: Json + Owned>(reply: Reply, path: Str) -> List<T> {
 
 data Shown is Json {
   id: Int,
+  tag: Text,
   intake: Intake,
   status: Text,
   usable_reads: Int,
@@ -400,6 +429,7 @@ data ShownComparison is Json { is_ready: Bool, held_up_by: List<Shown> }
 fn Model.shown(self, sample: Sample) -> Shown {
   Shown {
     id: sample.id,
+    tag: sample.tag,
     intake: sample.intake,
     status: @status(sample),
     usable_reads: @usable(sample),
@@ -432,6 +462,7 @@ fn Model.expect_shown_to(self, who: Researcher) {
 
 fn Model.expect_all_shown(self) {
   for who in Researcher.all { @expect_shown_to(who) }
+  @expect_tags_of(@runs.filter(run => run.state == :planned))
   for read_type in ReadType.all {
     shown = @tess.get("/read-types/{@read_type_ids[Int(read_type)]}/queue")
     expect list_at<Int>(shown, "on_hold") == @held(read_type)
@@ -440,6 +471,14 @@ fn Model.expect_all_shown(self) {
       expect shown.int_at("{kind.name}.samples") == queue.size
       expect shown.int_at("{kind.name}.reads") == queue.sum(((_, reads)) => reads)
     }
+  }
+}
+
+fn Model.expect_tags_of(self, runs: [Run]) {
+  for run in runs {
+    shown = list_at<Place>(@tess.get("/runs/{run.id}"), "samples").map(place => place.tag)
+    expect shown == run.places.map(place => place.tag)
+    for at, tag in shown { expect shown[..at].all(other => can_tell_apart(other, tag)) }
   }
 }
 
@@ -510,6 +549,7 @@ fn play(steps: [Step]) {
     model.expect_all_shown()
     model.put_all_right()
     model.expect_all_shown()
+    model.expect_tags_of(model.runs)
   })
 }
 
@@ -565,5 +605,19 @@ test "long histories with changing policies and releases agree with a plain mode
       25..=34 => :sequence(:paired, :ample, rng.below(1_000))
       else => random_step(edit rng)
     }
+  }))
+}
+
+test "long histories with corrected tags agree with a plain model" {
+  set_time_limit(5m)
+  var rng = random.new(each(12..16))
+  play(List.filled_by(120, _ => match rng.below(100) {
+    0..=14 => :correct_tag(rng.below(12), rng.below(1_000))
+    15..=29 => :correct_planned_tag(rng.below(12), rng.below(1_000))
+    30..=37 => :order(Researcher.all[rng.below(2)], :paired, :passed, rng.below(1_000))
+    38..=45 => :plan(:paired, :ample)
+    46..=48 => :set_policy(:paired, Policy.all[rng.below(Policy.all.size)])
+    49..=51 => :release_held(rng.below(12))
+    else => random_step(edit rng)
   }))
 }
