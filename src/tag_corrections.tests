@@ -1,6 +1,7 @@
 // Staff correct a sample's tag. The first seven tests are the cases that the lab gave.
 import keys
 import sql
+import tasks
 import server/scenarios { TestClient }
 import server/test_db
 import ./database
@@ -226,5 +227,78 @@ test "two tags in a plan can be swapped by way of a spare one" {
     }
 
     expect tags_at(tess, "/runs/1") == ["CC", "AA"]
+  })
+}
+
+// ## Callers who act at once, and faults
+test "of two corrections at once that would clash in a plan, one is refused" {
+  wanted: List<Text> = ["GG", each("GG", "GGT")]
+  with_server(() => {
+    (tess, ann) = ordered(["AA", "CC"])
+    _ = plan(tess, 1)
+    staff = [tess, technician("tom")]
+    replies = simulate(only: [], () => tasks.map_index(2, i => {
+      lab.correct_tag(staff[i], i + 1, wanted[i])
+    }))
+
+    expect replies.map(reply => reply.status()).sorted() == [204, 409]
+    expect replies.any(reply => reply.contains("tag_clash"))
+    tags: List<Text> = if replies[0].status() == 204 { ["GG", "CC"] } else { ["AA", wanted[1]] }
+    expect tags_at(tess, "/runs/1") == tags and tags_at(ann, "/orders/1") == tags
+  })
+}
+
+test "a plan that's made as a tag is corrected has neither a stale tag nor a clash" {
+  tag = each("CC", "CCT")
+  with_server(() => {
+    (tess, ann) = ordered(["AA", "CC"])
+    tom = technician("tom")
+    statuses = simulate(only: [], () => tasks.map_index(2, i => {
+      if i == 0 { correct(tess, tag) } else { lab.try_plan(tom, 1).status() }
+    }))
+
+    // A plan that's tried again skips an id.
+    run = tom.get("/runs").int_at("items.0.id")
+    (in_run, in_order) = (tags_at(tom, "/runs/{run}"), tags_at(ann, "/orders/1"))
+    if statuses == [204, 201] {
+      expect in_run == [tag] and in_order == [tag, "CC"]
+    } else {
+      expect statuses == [409, 201] and in_run == ["AA", "CC"] and in_order == in_run
+    }
+  })
+}
+
+test "a run that finishes as a tag is corrected goes on showing what it first showed" {
+  has_failed = each(false, true)
+  with_server(() => {
+    (tess, ann) = ordered(["AA"])
+    (run, tom) = (plan(tess, 1).id, technician("tom"))
+    shown = simulate(only: [], () => tasks.map_index(2, i => {
+      reply = match i {
+        0 => lab.correct_tag(tess, 1, "CC")
+        _ if has_failed => tom.post("/runs/{run}/fail", "")
+        else => load(tom, run, [(1, 60)])
+      }
+
+      expect reply.status() == 204
+      tags_at(tom, "/runs/{run}")
+    }))
+
+    expect tags_at(tom, "/runs/{run}") == shown[1] and shown[0] == shown[1]
+    reads = if has_failed { 0 } else { 60 }
+    expect state(ann) == "CC waiting, {reads} reads, {reads} cents"
+  })
+}
+
+test "a sample and its planned run are corrected together or not at all, whatever fails" {
+  with_server(() => {
+    (tess, _) = ordered(["AA"])
+    _ = plan(tess, 1)
+    reply = simulate(() => lab.correct_tag(tess, 1, "CC"))
+    corrected = lab.count("""
+      select count(*) from (select tag from sample union all select tag from placement) as saved
+      where tag = 'CC'
+      """)
+    expect corrected == 2 or (corrected == 0 and reply.end is not :status(204))
   })
 }
