@@ -187,6 +187,48 @@ def check_policies():
     assert queue()["on_hold"] == ids[1:]
 
 
+def check_tags():
+    """The longest tags in a full run, with two servers correcting pairs of them to ones that clash."""
+    read_type = call(ADMIN, "POST", "/read-types", {"name": "2x75", "cents_per_million": 10**6})["id"]
+    tags = {}
+    for first in [0, 1000]:
+        samples = [{"name": "stem", "tag": tag(first + at), "reads_ordered": READS} for at in range(1000)]
+        order = call(ADMIN, "POST", "/orders", {"name": "stems", "read_type_id": read_type, "samples": samples})
+        call(ADMIN, "POST", "/intake-checks", {"passed": order["sample_ids"]})
+        tags.update(zip(order["sample_ids"], [each["tag"] for each in samples]))
+    run = call(ADMIN, "POST", "/runs", {"read_type_id": read_type, "capacity": MOST_READS})
+    ids = run["sample_ids"]
+
+    def correct(sample, new, port=PORTS[0]):
+        try:
+            return call(ADMIN, "PUT", f"/samples/{sample}/tag", {"tag": new}, port) or 204
+        except urllib.error.HTTPError as refusal:
+            return refusal.code
+
+    def shown():
+        return {each["sample_id"]: each["tag"] for each in call(ADMIN, "GET", f"/runs/{run['id']}")["samples"]}
+
+    assert correct(ids[0], tag(1999)) == 409
+    with ThreadPoolExecutor() as pool:
+        for at in range(0, 100, 2):
+            pair, wanted = ids[at : at + 2], [tag(2000 + 2 * at), tag(2000 + 2 * at)[:-1]]
+            statuses = list(pool.map(correct, pair, wanted, PORTS))
+            assert sorted(statuses) == [204, 409]
+            winner = statuses.index(204)
+            tags[pair[winner]] = wanted[winner]
+
+        # A whole plate was mistyped, and a script corrects its wells several at a time.
+        plate = {sample: tag(3000 + at) for at, sample in enumerate(ids[-96:])}
+        assert list(pool.map(correct, plate, plate.values(), PORTS * 48)) == [204] * 96
+        tags.update(plate)
+    assert shown() == tags
+
+    sequence(run, READS)
+    assert correct(ids[-1], tags[ids[0]]) == 204
+    assert shown() == tags
+    assert call(ADMIN, "GET", f"/orders/{order['id']}/bill")["total_cents"] == 1000 * READS
+
+
 servers = [
     subprocess.Popen([os.environ["PROGRAM"]], env={**os.environ, "PORT": str(port), "ADMIN_TOKEN": ADMIN})
     for port in PORTS
@@ -198,6 +240,7 @@ try:
     check_backlog()
     check_corrections()
     check_policies()
+    check_tags()
 finally:
     for server in servers:
         server.terminate()
