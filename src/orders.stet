@@ -116,6 +116,10 @@ fn bill_lines(sample: Sample, price: Price) -> List<BillLine> {
   lines
 }
 
+pub proof fn a_tag_never_changes_a_bill(sample: Sample, tag: Tag, price: Price) {
+  claim bill_lines(Sample { ..sample, tag }, price) == bill_lines(sample, price)
+}
+
 fn bill(ordered: [Sample], price: Price) -> Bill {
   claim result.cents_per_million == price
   claim result.lines == ordered.flat_map(sample => bill_lines(sample, price))

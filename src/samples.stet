@@ -89,7 +89,7 @@ pub data SampleView is Json {
 }
 
 pub fn Sample.view(self) -> SampleView {
-  claim result.id == @id and result.status == @progress.status()
+  claim result.id == @id and result.tag == @tag and result.status == @progress.status()
   claim result.usable_reads == progress.good_reads(@progress.placements)
   claim result.missing_reads == max(@progress.reads_ordered - result.usable_reads, 0)
   claim result.next_run.map(next => (next.kind, next.reads))
@@ -115,6 +115,10 @@ pub fn Sample.view(self) -> SampleView {
       payer: billing.payer(need.kind, @progress.intake),
     }),
   }
+}
+
+pub proof fn a_tag_never_changes_progress(sample: Sample, tag: Tag) {
+  claim Sample { ..sample, tag }.view() == SampleView { ..sample.view(), tag }
 }
 
 data Filter is http.Query { intake: Intake? = none }
@@ -162,7 +166,34 @@ data Tagged is Row { sample_id: Int, tag: Tag }
 
 // Returns the id of a sample in this planned run that keeps sample `id` from having `tag`.
 fn clashing_sample(run: [Tagged], id: Int, tag: Tag) -> Int? {
+  claim (result is none)
+    == run.all(other => other.sample_id == id or not tags.clash(other.tag, tag))
+  claim if result is some(found) {
+    found != id and run.any(other => other.sample_id == found and tags.clash(other.tag, tag))
+  }
+
   run.first_where(other => other.sample_id != id and tags.clash(other.tag, tag))?.sample_id
+}
+
+spec fn can_be_told_apart(run: [Tagged]) -> Bool {
+  every i in 0..run.size {
+    every j in 0..i {
+      run[j].sample_id != run[i].sample_id
+        and run[j].tag != run[i].tag
+        and not tags.clash(run[j].tag, run[i].tag)
+    }
+  }
+}
+
+// No correction that's allowed lets one sample's reads be taken for another's.
+pub proof fn a_corrected_plan_has_no_clash(run: [Tagged], id: Int, tag: Tag) {
+  require can_be_told_apart(run) and clashing_sample(run, id, tag) is none
+
+  claim can_be_told_apart(run.map(each => if each.sample_id == id {
+    Tagged { ..each, tag }
+  } else {
+    each
+  }))
 }
 
 data NewTag is Json { tag: Tag }
