@@ -94,9 +94,13 @@ These hold of the functions that make each decision, for any history of runs:
   first, and the customer pays the price for just the reads that do. A failed run costs nothing, and
   nor does a top-up of a sample that passed intake. The payer that's shown for a next run follows the
   same rule.
-- **Corrections.** Changing a sample's intake check from failed to passed never raises what it costs.
+- **Intake corrections.** Changing a sample's check from failed to passed never raises what it costs.
   Its top-ups become the lab's, and the rest of its charges stay as they were. So do its status and
   what it asks of the next run. That no other change is allowed after a run is checked at run time.
+- **Tag corrections.** A new tag is refused as a clash exactly when it clashes with another sample's in
+  the planned run that was found. So a plan that had no clash has none afterward. A sample's tag has no
+  effect on its usable reads, status, next run or charges. Finding its planned run, and saving nothing
+  but the tag, are only tested.
 - **Comparisons.** One is held up by exactly those of its samples that are short, and is ready only if
   there are none.
 
@@ -122,8 +126,8 @@ Whichever route writes to it, the database refuses:
 - **Loading and saving rows,** which includes keeping read types apart, the order of a sample's runs,
   an order's price and tolerance, releases, the queue's totals and the order of its held ids.
   src/model.tests compares the server with a plain model, on generated histories of up to 20 steps and
-  twelve of 120. They have two researchers, two read types, tags of several lengths, changed prices
-  and policies, releases, corrected intake checks and results, and restarts.
+  sixteen of 120. They have two researchers, two read types, tags of several lengths, changed prices
+  and policies, releases, corrected tags, intake checks and results, and restarts.
 - **Setting a policy.** src/policies.tests checks its ranges and defaults, that it leaves a planned run
   alone, and that rows stored before policies have the defaults.
 - **Who may see and do what.** src/main.tests tries each route as another researcher, apart from making
@@ -132,9 +136,13 @@ Whichever route writes to it, the database refuses:
 - **Correcting an intake check.** src/samples.tests checks that only an admin's request is declared to
   be one, that a refused request saves nothing, and that a sample stored by the last release can be
   corrected. The model's histories have corrections by both kinds of staff.
+- **Correcting a tag.** src/tag_corrections.tests checks what samples, orders and runs then show,
+  including runs stored by the last release, and that a refused request saves nothing. The database
+  refuses equal tags in a run, but only the server refuses other clashes.
 - **Callers who act at once, and faults.** Plans race each other, and results race a plan, a cancel
-  and a failing of their run, in a few orders each. A correction races results and other intake
-  checks. A release races another and a stop, and a new policy races a plan. Results are also loaded
+  and a failing of their run, in a few orders each. An intake correction races results and other
+  checks. A release races another and a stop, and a new policy races a plan. A tag's correction races
+  another, a plan, results and a failing of its run. Results are also loaded, and a tag corrected,
   under simulated faults.
 - **Size.** test/full_size.py sends the largest requests to two real servers, and plans a run from a
   backlog of 80,000 samples. Planning slows as a read type's waiting and finished samples grow. It has
