@@ -64,48 +64,49 @@ only once every copy of the server has been replaced.
 
 ## What's proved, and what isn't
 ### Proved
-These hold of the functions that make each decision, for any history of runs:
-- **Plans.** No two samples in a plan have tags that clash, and tags clash exactly when there's no
-  base that both have and at which they differ. A plan stays within its capacity. Each sample in it
-  gets what it asked for, except that the last may get less if that fills the run. No plan has a
-  held sample, or a top-up below the minimum. A plan is only empty if nothing is waiting, or if a
-  top-up is and the capacity is under the minimum.
-- **The queue.** Each waiting sample that was found asks for just what it needs. While a plan has
-  room, only a clash keeps one out, unless a top-up's tag would fit and that room is under the minimum.
-  None loses its tag or its room to a sample that's behind it, where top-ups go first and then the
-  oldest. Each short sample that was found is waiting or listed as on hold, unless it's unchecked,
-  stopped or already planned.
+These are proved of the functions that make each decision, for any history of runs, whenever they
+return. The code around those functions is only tested. It finds the samples and their runs, price,
+tolerance and policy, acts on the decision, saves it, and sends the reply.
+
+A sample is *short* until it's complete. *Initial* reads are any that aren't a top-up.
+- **Plans.** No two samples in a plan have tags that clash. Two tags clash unless they differ at a
+  position that both have, in either index. A plan stays within its capacity, and has at most 2,000
+  samples. Each gets what it asked for, except that the last may get less if that fills the run. No new
+  plan has a held sample, or a top-up below the minimum. A plan is only empty if nothing is waiting, or
+  if a top-up is waiting and the capacity is under the minimum.
+- **The queue.** Each short sample is waiting or listed as on hold, unless it's awaiting intake, stopped
+  or already planned. Top-ups go first, and then the oldest samples. None loses its tag or its room to
+  a sample that's behind it. A waiting sample is only left out of a plan if its tag clashes, the plan
+  is full, or the plan ended at a top-up that had no room for the minimum.
 - **Yield.** A sample's usable reads are exactly those of its good runs. It's shown as complete
-  exactly when they're within its order's tolerance, and an order is when all of its samples are. Its
-  missing reads are the gap to the full order.
-- **Top-ups.** What good runs fell short by, and no later top-up has made up, is left to a top-up.
-  All else that's missing is asked for as initial reads, and first. A top-up asks for the least amount
-  that covers what's missing with its margin and meets the minimum, up to a trillion. So long as
-  earlier runs stand, what a good run was planned for doesn't come back as initial reads, however few
-  it gives. If runs give a waiting sample what it asks for, it's complete after two at most, unless
-  it's put on hold before its top-up.
+  exactly when they reach its order, less the tolerance. An order is complete when all of its samples
+  are. A sample's missing reads are the gap to the full order.
+- **Top-ups.** A waiting sample first asks for any initial reads that are still to be run. What its good
+  runs fell short by is left to a top-up, if it's still missing by then. A top-up asks for what's
+  missing plus the margin, rounded up, or for the minimum if that's more, up to a trillion. However few
+  reads a good run gives, its shortfall isn't asked for as initial reads, unless an earlier run is
+  failed or has its results loaded again. If runs give a waiting sample what it asks for, it's complete
+  after two at most, unless it's put on hold before its top-up.
 - **Holds.** A sample is on hold exactly when it would be waiting for a top-up, has had as many good
   ones as the limit allows, and has no release left. Only such a sample can be released, and it then
-  waits for a top-up whatever the policy becomes. A failed top-up leaves it waiting. After a good one
-  it's complete or on hold again, if the policy is unchanged.
-- **Policies.** Changing a sample's policy changes neither its charges nor whether it's complete. That
-  its tolerance is loaded from its order, and not from the policy, is only tested.
+  waits for a top-up whatever the policy becomes. If that top-up fails, it waits again. If it's good,
+  the sample is complete or back on hold, so long as the policy and its earlier runs haven't changed.
+- **Policies.** Changing a policy changes neither a sample's charges so far nor whether it's complete.
+  That an order keeps the tolerance that it was placed at is only tested.
 - **Bills.** Each run of each sample has a line, and the total is their sum. Runs fill an order oldest
-  first, and the customer pays the price for just the reads that do. A failed run costs nothing, and
-  nor does a top-up of a sample that passed intake. The payer that's shown for a next run follows the
-  same rule.
+  first, and reads beyond the order are free. So is a failed run, and so is a top-up of a sample that
+  passed intake. Other reads cost the order's price, with each line rounded down to a cent. That
+  includes extra initial reads that happen to cover an earlier shortfall. The payer that's shown for a
+  next run is the lab exactly when it's a top-up of a sample that passed intake.
 - **Intake corrections.** Changing a sample's check from failed to passed never raises what it costs.
   Its top-ups become the lab's, and the rest of its charges stay as they were. So do its status and
   what it asks of the next run. That no other change is allowed after a run is checked at run time.
 - **Tag corrections.** A new tag is refused as a clash exactly when it clashes with another sample's in
-  the planned run that was found. So a plan that had no clash has none afterward. A sample's tag has no
-  effect on its usable reads, status, next run or charges. Finding its planned run, and saving nothing
-  but the tag, are only tested.
+  the same planned run. So a plan that had no clash has none afterward. A sample's tag has no effect on
+  its usable reads, its status, its charges so far, or the reads that it asks for next and who pays for
+  them. A new tag can still change which later run it gets into.
 - **Comparisons.** One is held up by exactly those of its samples that are short, and is ready only if
   there are none.
-
-The proofs stop at the database. They take as given the samples, runs, price and policy that a handler loads,
-and say nothing of what it saves or of the JSON that it sends. They cover calls that return.
 
 ### Checked at run time
 Whichever route writes to it, the database refuses:
@@ -147,4 +148,5 @@ Whichever route writes to it, the database refuses:
 - **Size.** test/full_size.py sends the largest requests to two real servers, and plans a run from a
   backlog of 80,000 samples. Planning slows as a read type's waiting and finished samples grow. It has
   taken about 4 s with 300,000 waiting, or with 500,000 finished. It runs out of memory at about
-  1.3 million that are waiting or on hold, and sooner if they have long names or many runs.
+  1.3 million that are waiting or on hold, and sooner if they have long names or many runs. Other
+  writes can stop it sooner too: with 900,000 waiting, one intake check a second made it answer 503.
