@@ -109,10 +109,16 @@ pub fn write(statements: [sql.Statement]) {
 
 data Yield is Json { sample_id: Int, reads: Int }
 
+pub const overwrite: Str = "?overwrite=true"
+
 // Each result is a sample's id and its reads.
-pub fn load(client: TestClient, run: Int, results: [(Int, Int)]) -> Reply {
+pub fn load(client: TestClient, run: Int, results: [(Int, Int)], query: Str = "") -> Reply {
   yields = results.map(((sample_id, reads)) => Yield { sample_id, reads })
-  client.put("/runs/{run}/results", json.object().put("samples", yields).finish())
+  client.put("/runs/{run}/results{query}", json.object().put("samples", yields).finish())
+}
+
+pub fn fail_run(client: TestClient, run: Int, query: Str = "") -> Reply {
+  client.post("/runs/{run}/fail{query}", "")
 }
 
 pub fn compare(client: TestClient, sample_ids: [Int], name: Str = "drought") -> Reply {
