@@ -3,6 +3,7 @@ import json { Json }
 import keys
 import random
 import server/scenarios { Reply, TestClient, kill, start }
+import server/test_db
 import ./lab { with_server }
 
 with scenarios, Keys, keys.KeyChecks = lab.fake_keys()
@@ -33,6 +34,12 @@ table Policy | tolerance: Int | margin: Int | minimum: Int | limit: Int? {
   widest     | 20             | 200         | 9            | 1
 }
 
+table Overwrite | query: Str {
+  unsaid        | ""
+  no            | "?overwrite=false"
+  yes           | "?overwrite=true"
+}
+
 type Researcher = ann | bo
 type Checker = technician | admin
 type ReadType = paired | single
@@ -52,8 +59,9 @@ type Step =
   | set_policy(ReadType, Policy)
   | plan(ReadType, Capacity)
   | sequence(ReadType, Capacity, Seed)
-  | load(Pick, Seed)
-  | fail_run(Pick)
+  | load(Pick, Seed, Overwrite)
+  | resend(Pick, Overwrite)
+  | fail_run(Pick, Overwrite)
   | cancel(Pick)
   | stop(Researcher, Pick)
   | release(Pick)
@@ -334,22 +342,32 @@ fn Model.plan(edit self, read_type: ReadType, capacity: Capacity) -> Bool {
   true
 }
 
-// `reads_for` is given the reads that a sample was planned for.
-fn Model.load(edit self, at: Int, reads_for: fn(Int) -> Int) {
+fn Model.load(edit self, at: Int, overwrite: Overwrite, reads_for: fn(Place) -> Int) {
   edit run = @runs[at]
-  for edit place in run.places { place.reads = reads_for(place.planned_reads) }
-  results = run.places.reversed().map(place => (place.sample_id, place.reads))
-  expect lab.load(@tess, run.id, results).status() == if run.state == :failed { 409 } else { 204 }
-  if run.state != :failed { run.state = :good }
+  places = run.places.map(place => Place { ..place, reads: reads_for(place) })
+  results = places.reversed().map(place => (place.sample_id, place.reads))
+  is_refused =
+    run.state == :failed or (run.state == :good and places != run.places and overwrite != :yes)
+  reply = lab.load(@tess, run.id, results, overwrite.query)
+  expect reply.status() == if is_refused { 409 } else { 204 }
+  if not is_refused { run = Run { id: run.id, state: :good, places } }
 }
 
-fn Model.load_uneven(edit self, pick: Pick, seed: Seed) {
+fn Model.load_uneven(edit self, pick: Pick, seed: Seed, overwrite: Overwrite = :unsaid) {
   at = picked(@runs.size, pick) else return
   var rng = random.new(seed)
-  @load(
-    at,
-    planned => [0, planned / 2, planned - 1, planned, planned + 1, planned * 2][rng.below(6)],
-  )
+  @load(at, overwrite, place => {
+    planned = place.planned_reads
+    [0, planned / 2, planned - 1, planned, planned + 1, planned * 2][rng.below(6)]
+  })
+}
+
+fn Model.fail_run(edit self, pick: Pick, overwrite: Overwrite) {
+  at = picked(@runs.size, pick) else return
+  is_refused = @runs[at].state == :good and overwrite != :yes
+  reply = lab.fail_run(@tess, @runs[at].id, overwrite.query)
+  expect reply.status() == if is_refused { 409 } else { 204 }
+  if not is_refused { @runs[at].state = :failed }
 }
 
 fn Model.compare(edit self, owner: Researcher, picks: [Pick]) {
@@ -373,11 +391,11 @@ fn Model.take_step(edit self, step: Step) {
     :set_policy(read_type, policy) => @set_policy(read_type, policy)
     :plan(read_type, capacity) => _ = @plan(read_type, capacity)
     :sequence(read_type, capacity, seed) => if @plan(read_type, capacity) { @load_uneven(0, seed) }
-    :load(pick, seed) => @load_uneven(pick, seed)
-    :fail_run(pick) => if picked(@runs.size, pick) is some(at) {
-      expect @tess.post("/runs/{@runs[at].id}/fail", "").status() == 204
-      @runs[at].state = :failed
+    :load(pick, seed, overwrite) => @load_uneven(pick, seed, overwrite)
+    :resend(pick, overwrite) => if picked(@runs.size, pick) is some(at) {
+      @load(at, overwrite, place => place.reads)
     }
+    :fail_run(pick, overwrite) => @fail_run(pick, overwrite)
     :cancel(pick) => if picked(@runs.size, pick) is some(at) {
       is_planned = @runs[at].state == :planned
       expect @tess.delete("/runs/{@runs[at].id}").status() == if is_planned { 204 } else { 409 }
@@ -486,7 +504,7 @@ fn Model.expect_tags_of(self, runs: [Run]) {
 // or unchecked. Staff only have to release those that the queue lists as on hold.
 fn Model.expect_nothing_forgotten(edit self) {
   for at in 0..@runs.size {
-    if @runs[at].state == :planned { @load(at, planned => planned) }
+    if @runs[at].state == :planned { @load(at, :unsaid, place => place.planned_reads) }
   }
 
   for read_type in ReadType.all {
@@ -494,7 +512,7 @@ fn Model.expect_nothing_forgotten(edit self) {
       queue = @tess.get("/read-types/{@read_type_ids[Int(read_type)]}/queue")
       for id in list_at<Int>(queue, "on_hold") { @release(id) }
       if not @plan(read_type, :ample) { break }
-      @load(@runs.size - 1, planned => planned)
+      @load(@runs.size - 1, :unsaid, place => place.planned_reads)
     }
   }
 
@@ -531,6 +549,11 @@ const opening: List<Step> = [
   :order(:bo, :single, :passed, 4),
 ]
 
+// Each good run's reads as the database has them, which owes nothing to the model.
+fn good_reads() -> List<List<Text?>> {
+  test_db.rows("select run_id, sample_id, reads from placement where run_state = 'good'")
+}
+
 fn play(steps: [Step]) {
   with_server(() => {
     var model = Model {
@@ -541,7 +564,13 @@ fn play(steps: [Step]) {
 
     for step in opening { model.take_step(step) }
     for step in steps {
+      earlier = good_reads()
       model.take_step(step)
+      if step is not (:load(_, _, :yes) | :fail_run(_, :yes)) {
+        kept = good_reads()
+        expect earlier.all(row => kept.has(row))
+      }
+
       model.expect_all_shown()
     }
 
@@ -572,8 +601,8 @@ fn random_step(edit rng: random.Rng) -> Step {
     8..=15 => :check(Checker.all[seed % 2], pick, rng.chance(0.5))
     16..=17 => :set_price(read_type, Rate.all[rng.below(3)])
     18..=24 => :plan(read_type, capacity)
-    25..=36 => :load(pick, seed)
-    37..=45 => :fail_run(pick)
+    25..=36 => :load(pick, seed, :yes)
+    37..=45 => :fail_run(pick, :yes)
     46..=49 => :cancel(pick % 3)
     50..=52 => :stop(who, pick)
     53..=60 => :compare(who, pick, rng.below(12))
@@ -619,5 +648,20 @@ test "long histories with corrected tags agree with a plain model" {
     46..=48 => :set_policy(:paired, Policy.all[rng.below(Policy.all.size)])
     49..=51 => :release_held(rng.below(12))
     else => random_step(edit rng)
+  }))
+}
+
+test "long histories with mistyped run ids agree with a plain model" {
+  set_time_limit(5m)
+  var rng = random.new(each(16..19))
+  play(List.filled_by(120, _ => {
+    (pick, overwrite) = (rng.below(12), Overwrite.all[rng.below(3)])
+    match rng.below(100) {
+      0..=14 => :load(pick, rng.below(1_000), overwrite)
+      15..=22 => :resend(pick, overwrite)
+      23..=32 => :fail_run(pick, overwrite)
+      33..=40 => :order(Researcher.all[rng.below(2)], :paired, :passed, rng.below(1_000))
+      else => random_step(edit rng)
+    }
   }))
 }
