@@ -22,11 +22,12 @@
 11. No new plan has a held sample, or a top-up below the minimum.
 12. Correcting a tag never changes my sample's usable reads or my bill.
 13. A finished run always shows the tags that it finished with.
+14. A good run's reads never change or stop counting, unless the request says to overwrite them.
 
 ## Other rules
 - A sample is complete once its usable reads are at least (100 − tolerance) percent of those ordered,
   with no rounding. Below that it's short, in every rule here. `missing_reads` is the gap to the full
-  order even when it's complete. Failing a run or reloading results can make it short again.
+  order even when it's complete. Failing a run or overwriting results can make it short again.
 - Setting a policy replaces all of it. An order keeps the tolerance that it was placed at. The margin,
   minimum and limit apply at once to every order, but change no run that's already planned. Later
   top-ups may then give more reads or fewer, and those are billed as usual.
@@ -79,7 +80,9 @@
 - Stopping a sample is final. A run that's already planned for it goes ahead, and is billed as usual.
   If it stays short, it goes on holding up its comparisons.
 - The reads in a run's results are those that passed the lab's quality filter. Results list every
-  sample of the run, and loading them again replaces them.
+  sample of the run. A run that gave no reads is as good as any other.
+- `overwrite` is `true` or `false`, and any other value is 400, whatever the run's state. A request is
+  only refused with `run_has_results` if nothing else is wrong with it.
 - Failing a run is final, and can be done at any time. Bills and comparisons change to match, so a
   bill is a running total and not an invoice. Taking payment is left to the lab.
 - Reads are counted toward an order oldest run first. Each line of a bill is rounded down to a cent.

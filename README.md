@@ -51,7 +51,7 @@ and admins, see everyone's.
 | `GET /read-types/:id/queue` | staff | How many samples and reads are waiting, and the ids that are `on_hold`, lowest first |
 | `POST /runs`, `DELETE /runs/:id` | staff | Plans the next run, of `capacity` reads and up to 2,000 samples, or cancels a plan. With nothing waiting that's 409 `nothing_to_run`, and with no room for the first top-up's minimum, 409 `capacity_too_small` |
 | `GET /runs?state=`, `/runs/:id` | staff | Runs, which are `planned`, `good` or `failed`, and their samples |
-| `PUT /runs/:id/results`, `POST /runs/:id/fail` | staff | Loads each sample's reads, or marks the run as failed |
+| `PUT /runs/:id/results`, `POST /runs/:id/fail` | staff | Loads each sample's reads, or marks the run as failed. To change a good run's results or to fail it, add `?overwrite=true`. Otherwise that's 409 `run_has_results`, even for an admin, since the id may be mistyped. The results that it already has can always be sent again |
 | `POST /comparisons`, `DELETE /comparisons/:id` | owner | Plans a comparison of 2 to 1,000 samples, or drops one |
 | `GET /comparisons`, `/comparisons/:id` | owner, staff | Whether each `is_ready`, and what it's `held_up_by` |
 
@@ -85,7 +85,7 @@ A sample is *short* until it's complete. *Initial* reads are any that aren't a t
   runs fell short by is left to a top-up, if it's still missing by then. A top-up asks for what's
   missing plus the margin, rounded up, or for the minimum if that's more, up to a trillion. However few
   reads a good run gives, its shortfall isn't asked for as initial reads, unless an earlier run is
-  failed or has its results loaded again. If runs give a waiting sample what it asks for, it's complete
+  failed or has its results overwritten. If runs give a waiting sample what it asks for, it's complete
   after two at most, unless it's put on hold before its top-up.
 - **Holds.** A sample is on hold exactly when it would be waiting for a top-up, has had as many good
   ones as the limit allows, and has no release left. Only such a sample can be released, and it then
@@ -114,6 +114,8 @@ Whichever route writes to it, the database refuses:
 - a plan that takes a sample's initial reads past its order, leaving out failed runs;
 - a change to a planned amount, or to whether it's initial or a top-up;
 - a failed run that comes back, or a finished run that's canceled or goes back to being planned;
+- a change to a good run's reads, or its failing, unless the server has declared that the transaction
+  overwrites that run;
 - a change to an intake check once the sample is in a run, unless it's from failed to passed, in a
   transaction that the server has declared to be an admin's;
 - a change to a finished run's tags, or a tag in a planned run that isn't its sample's;
@@ -127,8 +129,8 @@ Whichever route writes to it, the database refuses:
 - **Loading and saving rows,** which includes keeping read types apart, the order of a sample's runs,
   an order's price and tolerance, releases, the queue's totals and the order of its held ids.
   src/model.tests compares the server with a plain model, on generated histories of up to 20 steps and
-  sixteen of 120. They have two researchers, two read types, tags of several lengths, changed prices
-  and policies, releases, corrected tags, intake checks and results, and restarts.
+  nineteen of 120. They have two researchers, two read types, tags of several lengths, changed prices
+  and policies, releases, corrected tags, intake checks and results, mistyped run ids, and restarts.
 - **Setting a policy.** src/policies.tests checks its ranges and defaults, that it leaves a planned run
   alone, and that rows stored before policies have the defaults.
 - **Who may see and do what.** src/main.tests tries each route as another researcher, apart from making
@@ -140,11 +142,13 @@ Whichever route writes to it, the database refuses:
 - **Correcting a tag.** src/tag_corrections.tests checks what samples, orders and runs then show,
   including runs stored by the last release, and that a refused request saves nothing. The database
   refuses equal tags in a run, but only the server refuses other clashes.
-- **Callers who act at once, and faults.** Plans race each other, and results race a plan, a cancel
-  and a failing of their run, in a few orders each. An intake correction races results and other
-  checks. A release races another and a stop, and a new policy races a plan. A tag's correction races
-  another, a plan, results and a failing of its run. Results are also loaded, and a tag corrected,
-  under simulated faults.
+- **Overwriting a run.** src/overwrites.tests checks that only a request with `overwrite=true` is
+  declared to overwrite, and that runs stored by an earlier release are kept too.
+- **Callers who act at once, and faults.** Plans race each other, and results race other results, a
+  plan, a cancel and a failing of their run, in a few orders each. An intake correction races results
+  and other checks. A release races another and a stop, and a new policy races a plan. A tag's
+  correction races another, a plan, results and a failing of its run. Results are also loaded, and a
+  tag corrected, under simulated faults.
 - **Size.** test/full_size.py sends the largest requests to two real servers, and plans a run from a
   backlog of 80,000 samples. Planning slows as a read type's waiting and finished samples grow. It has
   taken about 4 s with 300,000 waiting, or with 500,000 finished. It runs out of memory at about

@@ -25,7 +25,7 @@ test "a comparison across two orders is ready only while all of its samples are 
     expect load(tess, plan(tess, read_type).id, [(dry, 1)]).status() == 204
     expect ann.get(path).json_at("is_ready") == "true"
 
-    expect tess.post("/runs/{first}/fail", "").status() == 204
+    expect lab.fail_run(tess, first, lab.overwrite).status() == 204
     expect ann.post("/samples/{dry}/stop", "").status() == 204
     shown = ann.get(path)
     expect shown.json_at("is_ready") == "false" and shown.int_at("held_up_by.size") == 2

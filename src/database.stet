@@ -277,5 +277,33 @@ pub Migrations is db.Schema {
         """,
     ),
     db_rules.drop("a_sample_keeps_its_terms"),
+    // A transaction can only change or fail the good run that its lab.open_run names. That's the
+    // one that it has just made good, or the one that its request said to overwrite. A failed run
+    // is opened too, so that it's a_failed_run_stays_failed that refuses its results, at the commit.
+    db.step(
+      "guard_good_runs",
+      """
+        create function open_run() returns trigger language plpgsql as $$ begin
+          perform set_config('lab.open_run', new.id::text, true);
+          return null;
+        end $$;
+        create trigger a_run_opens_for_its_results after update of state on run for each row
+          when (old.state <> 'good' and new.state = 'good') execute function open_run();
+
+        create trigger a_good_run_keeps_its_reads before update of state on run for each row
+          when (old.state = 'good' and new.state = 'failed'
+            and current_setting('lab.open_run', true) is distinct from old.id::text)
+          execute function refuse_write()
+        """,
+    ),
+    db.step(
+      "guard_good_reads",
+      """
+        create trigger a_good_run_keeps_its_reads before update of reads on placement for each row
+          when (old.run_state = 'good' and new.reads <> old.reads
+            and current_setting('lab.open_run', true) is distinct from old.run_id::text)
+          execute function refuse_write()
+        """,
+    ),
   ]
 }

@@ -74,7 +74,7 @@ test "the database refuses to rewrite what was ordered or run, whatever writes t
     expect refusing_key("update run set state = 'planned'") == "a_run_is_planned_once"
 
     // A placement's copies can't drift from its run and its sample.
-    expect tess.post("/runs/1/fail", "").status() == 204
+    expect lab.fail_run(tess, 1, lab.overwrite).status() == 204
     expect refusing_key("update placement set run_state = 'good'")
       == "placement_run_id_run_state_fkey"
     expect refusing_key("update placement set tag = 'CC'") == "only_a_plan_follows_a_tag"
@@ -119,6 +119,26 @@ test "the database only lets a declared admin change a run sample's intake, and 
         update sample set intake = {intake} where set_config('lab.is_admin', 'true', true) = 'true'
         """)
         == if is_refused { some("intake_only_passes_once_placed") } else { none }
+    }
+  })
+}
+
+test "the database keeps a good run's reads, unless the transaction has opened that very run" {
+  with_server(() => {
+    (tess, read_type) = (lab.technician(), lab.add_read_type())
+    _ = lab.passed_order(lab.researcher("ann"), read_type, [("AA", 100)])
+    expect lab.load(tess, lab.plan(tess, read_type).id, [(1, 60)]).status() == 204
+
+    rule = "a_good_run_keeps_its_reads"
+    expect refusing_key("update placement set reads = 61") == rule
+    expect refusing_key("update run set state = 'failed'") == rule
+    for (run, refusal) in [("2", some(rule)), ("1", none)] {
+      expect refusing_key(
+        "update placement set reads = 61 where set_config('lab.open_run', {run}, true) <> ''"
+      ) == refusal
+      expect refusing_key(
+        "update run set state = 'failed' where set_config('lab.open_run', {run}, true) <> ''"
+      ) == refusal
     }
   })
 }

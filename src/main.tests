@@ -17,7 +17,7 @@ fn set_up_researcher(name: Str) -> Customer {
     ids = lab.order(client, read_type, [("AA", 100), ("CC", 100)], name).sample_ids
     _ = lab.check_in(tess, failed: ids)
     _ = lab.check_in(tess, passed: ids)
-    _ = lab.load(tess, lab.plan(tess, read_type).id, ids.map(id => (id, 100)))
+    _ = lab.load(tess, lab.plan(tess, read_type).id, ids.map(id => (id, 100)), lab.overwrite)
     _ = lab.compare(client, ids, name)
   }
 

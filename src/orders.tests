@@ -79,7 +79,7 @@ test "the lab pays to top up a sample that passed intake, and the customer one t
     expect bill.int_at("lines.3.counted_reads") == 30 and bill.int_at("lines.3.surplus_reads") == 20
     expect researcher("bo").get("/orders/{placed.id}/bill").status() == 404
 
-    expect tess.post("/runs/{first}/fail", "").status() == 204
+    expect lab.fail_run(tess, first, lab.overwrite).status() == 204
     expect ann.get("/orders/{placed.id}/bill").int_at("total_cents") == 50
   })
 }
@@ -91,7 +91,7 @@ test "the lab also pays when the repeat of a failed run falls short, after an ea
     (id, first) = (placed.sample_ids[0], plan(tess, read_type).id)
     expect load(tess, first, [(id, 60)]).status() == 204
     expect load(tess, plan(tess, read_type).id, [(id, 40)]).status() == 204
-    expect tess.post("/runs/{first}/fail", "").status() == 204
+    expect lab.fail_run(tess, first, lab.overwrite).status() == 204
 
     // The repeat is planned for all 60 reads that are missing, and gives half of them.
     expect load(tess, plan(tess, read_type).id, [(id, 30)]).status() == 204

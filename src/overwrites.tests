@@ -1,6 +1,7 @@
 // A good run's reads never change or stop counting, unless the request says to overwrite them.
 import keys
 import sql
+import tasks
 import server/db { Schema }
 import server/scenarios { Reply, TestClient }
 import server/test_db
@@ -91,6 +92,20 @@ test "a planned run needs no overwrite, and one that gave no reads is kept like 
     expect_kept(load(tess, 2, [(1, 100)]))
     expect_kept(fail_run(tess, 2))
     expect next_run() == `{"kind":"top_up","reads":100,"payer":"lab"}`
+  })
+}
+
+test "of two sets of results and a failing that arrive at once, just one is taken" {
+  with_server(() => {
+    (tess, _) = planned(["AA"])
+    staff = [tess, lab.technician("tom"), lab.technician("tia")]
+    statuses = simulate(only: [], () => tasks.map_index(3, i => {
+      reply = if i == 0 { fail_run(staff[i], 1) } else { load(staff[i], 1, [(1, 10 * i)]) }
+      reply.status()
+    }))
+
+    expect statuses.sorted() == [204, 409, 409]
+    expect statuses.find(204).map(i => 10 * i) == bill()
   })
 }
 

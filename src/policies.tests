@@ -99,7 +99,7 @@ test "an order within its tolerance is complete, until its results are reloaded"
     expect lab.try_plan(tess, 1).text_at("code") == "nothing_to_run"
 
     expect set_policy(tess, 1, `{"tolerance_percent":20}`).status() == 204
-    expect lab.load(tess, run, [(1, 94), (2, 100)]).status() == 204
+    expect lab.load(tess, run, [(1, 94), (2, 100)], lab.overwrite).status() == 204
     expect state(ann) == "waiting, 6 missing: top_up of 6, lab pays"
     expect ann.get("/orders/1").json_at("is_complete") == "false"
     expect ann.get("/comparisons/1").int_at("held_up_by.0.id") == 1
@@ -165,7 +165,7 @@ test "failing a top-up makes a sample that was within its tolerance short again"
     _ = sequence(tess, [60])
     top_up = sequence(tess, [36])
     expect state(ann) == "complete, 4 missing"
-    expect tess.post("/runs/{top_up}/fail", "").status() == 204
+    expect lab.fail_run(tess, top_up, lab.overwrite).status() == 204
     expect state(ann) == "waiting, 40 missing: top_up of 50, lab pays" and bill(ann) == 60
   })
 }
@@ -267,7 +267,7 @@ test "a held sample waits again if the limit is raised far enough, or a top-up i
       expect state(ann) == if is_held { "on_hold, 90 missing" } else { waiting }
     }
 
-    expect tess.post("/runs/2/fail", "").status() == 204
+    expect lab.fail_run(tess, 2, lab.overwrite).status() == 204
     expect state(ann) == waiting and lab.plan(tess, 1).sample_ids == [1]
   })
 }
@@ -346,11 +346,11 @@ test "a release outlasts a lower limit, and a top-up that's only failed later" {
     expect state(ann) == released
     run = sequence(tess, [10])
     expect state(ann) == "on_hold, 80 missing"
-    expect tess.post("/runs/{run}/fail", "").status() == 204
+    expect lab.fail_run(tess, run, lab.overwrite).status() == 204
     expect state(ann) == released
 
     // It had two when it was released, so with one of those failed it gets two more.
-    expect tess.post("/runs/2/fail", "").status() == 204
+    expect lab.fail_run(tess, 2, lab.overwrite).status() == 204
     for _ in 0..2 { _ = sequence(tess, [10]) }
     expect state(ann) == "on_hold, 70 missing"
     expect release(tess) == 204

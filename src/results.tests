@@ -31,7 +31,7 @@ test "a run that's failed later stops counting for good" {
     run = plan(tess, read_type).id
     expect load(tess, run, [(id, 100)]).status() == 204
     expect ann.post("/runs/{run}/fail", "").status() == 403
-    expect tess.post("/runs/{run}/fail", "").status() == 204
+    expect lab.fail_run(tess, run, lab.overwrite).status() == 204
 
     expect load(tess, run, [(id, 100)]).status() == 409
     expect tess.delete("/runs/{run}").status() == 409
@@ -41,7 +41,7 @@ test "a run that's failed later stops counting for good" {
   })
 }
 
-test "results must match the run, and loading them again replaces them" {
+test "results must match the run, and overwriting them replaces them" {
   with_server(() => {
     (tess, ann, read_type) = (technician(), researcher("ann"), add_read_type())
     ids = passed_order(ann, read_type, [("AA", 100), ("CC", 100)]).sample_ids
@@ -55,7 +55,7 @@ test "results must match the run, and loading them again replaces them" {
     expect tess.get("/runs/{run}").text_at("state") == "planned"
 
     for reads in [70, 70, 7] {
-      expect load(tess, run, [(a, reads), (b, 0)]).status() == 204
+      expect load(tess, run, [(a, reads), (b, 0)], lab.overwrite).status() == 204
       expect ann.get("/samples/{a}").int_at("usable_reads") == reads
     }
 
@@ -69,7 +69,12 @@ test "a run that's failed while its results are being loaded ends up failed" {
     id = passed_order(researcher("ann"), read_type, [("AA", 100)]).sample_ids[0]
     run = plan(tess, read_type).id
     statuses = simulate(only: [], () => tasks.map_index(2, i => {
-      reply = if i == 0 { load(tess, run, [(id, 100)]) } else { tom.post("/runs/{run}/fail", "") }
+      reply = if i == 0 {
+        load(tess, run, [(id, 100)])
+      } else {
+        lab.fail_run(tom, run, lab.overwrite)
+      }
+
       reply.status()
     }))
 

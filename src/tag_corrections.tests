@@ -86,11 +86,11 @@ test "a run keeps its tag when its results are loaded again, or it's failed late
     (tess, ann) = ordered(["ACGTACGT"])
     sequence(tess, 0)
     expect correct(tess, "TGCATGCA") == 204
-    expect load(tess, 1, [(1, 100)]).status() == 204
+    expect load(tess, 1, [(1, 100)], lab.overwrite).status() == 204
     expect state(ann) == "TGCATGCA complete, 100 reads, 100 cents"
     expect tags_at(tess, "/runs/1") == ["ACGTACGT"]
 
-    expect tess.post("/runs/1/fail", "").status() == 204
+    expect lab.fail_run(tess, 1, lab.overwrite).status() == 204
     expect tags_at(tess, "/runs/1") == ["ACGTACGT"]
   })
 }
@@ -196,7 +196,7 @@ test "a clash is refused in a planned run whose samples are now complete or stop
     _ = lab.passed_order(lab.researcher("bo"), 1, [("CC", 100)])
     sequence(tess, 60)
     expect plan(tess, 1).sample_ids == [1, 2]
-    expect load(tess, 1, [(1, 100), (2, 60)]).status() == 204
+    expect load(tess, 1, [(1, 100), (2, 60)], lab.overwrite).status() == 204
     expect tess.post("/samples/2/stop", "").status() == 204
 
     expect correct(tess, "CC") == 409 and correct(tess, "A", sample: 2) == 409

@@ -45,9 +45,9 @@ def tag(number):
     return "A" * 32 + "+" + "".join("ACGT"[number >> 2 * at & 3] for at in reversed(range(32)))
 
 
-def sequence(run, reads, port=PORTS[0]):
+def sequence(run, reads, port=PORTS[0], query=""):
     results = [{"sample_id": sample, "reads": reads} for sample in run["sample_ids"]]
-    call(ADMIN, "PUT", f"/runs/{run['id']}/results", {"samples": results}, port)
+    call(ADMIN, "PUT", f"/runs/{run['id']}/results{query}", {"samples": results}, port)
 
 
 def check():
@@ -84,11 +84,18 @@ def check():
 
     top_up = plan()
     assert top_up["sample_ids"] == orders[0]["sample_ids"] + orders[1]["sample_ids"]
-    sequence(top_up, MOST_READS)
+    for _ in range(2):
+        sequence(top_up, 0)
+    try:
+        sequence(top_up, MOST_READS)
+        raise SystemExit("a good run's results were replaced with no overwrite")
+    except urllib.error.HTTPError as refusal:
+        assert json.load(refusal)["code"] == "run_has_results"
+    sequence(top_up, MOST_READS, query="?overwrite=true")
     assert call(ann, "GET", f"/orders/{orders[0]['id']}/bill")["total_cents"] == 1000 * (READS - 7)
     assert all(each["is_ready"] for each in call(ann, "GET", "/comparisons")["items"])
 
-    call(ADMIN, "POST", f"/runs/{top_up['id']}/fail")
+    call(ADMIN, "POST", f"/runs/{top_up['id']}/fail?overwrite=true")
     assert len(call(ann, "GET", f"/comparisons/{listed[0]['id']}")["held_up_by"]) == 1000
     call(ADMIN, "DELETE", f"/runs/{plan()['id']}")
 
