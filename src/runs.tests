@@ -1,6 +1,6 @@
 import keys
 import tasks
-import server/scenarios
+import server/scenarios { TestClient, kill, start }
 import ./lab {
   add_read_type, check_in, order, passed_order, plan, researcher, technician, with_server,
 }
@@ -60,6 +60,63 @@ test "when technicians plan at once, each sample gets one place" {
     statuses = tasks.map_index(3, i => lab.try_plan(staff[i], read_type).status())
     expect statuses.sorted() == [201, 201, 409]
     expect lab.count("select count(*) from placement") == 3
+  })
+}
+
+// ## Samples that are awaiting intake
+// Statements take none of a scene's time, so this has Postgres count the rows of samples that are
+// read, up to the plan's commit. Its count includes a connection's earlier work, hence the restart.
+fn plan_and_count_rows(tess: TestClient) -> (List<Int>, Int) {
+  lab.write([
+    "create table rows_read (total bigint)",
+    """
+      create function count_rows() returns trigger language plpgsql as $$ begin
+        insert into rows_read
+          select seq_tup_read + idx_tup_fetch from pg_stat_xact_user_tables where relname = 'sample';
+        return null;
+      end $$
+      """,
+    """
+      create constraint trigger count_rows after insert on run initially deferred for each row
+        execute function count_rows()
+      """,
+  ])
+  kill()
+  start([])
+  (plan(tess, 1).sample_ids, lab.count("select total from rows_read"))
+}
+
+// When Postgres last gathered the statistics by which it chooses how to run a query.
+type Analyzed = not_yet | before_flood | after_flood
+
+test "a plan doesn't read the samples that are awaiting intake, wherever they are" {
+  set_time_limit(2m)
+  analyzed = each(Analyzed.all)
+
+  // Order 1 has the waiting samples. The next 20 are of its read type, and the last 20 of another.
+  (first, last) = each((1, 1), (2, 21), (22, 41))
+  with_server(() => {
+    (tess, ann) = (technician(), researcher("ann"))
+    waiting = passed_order(ann, add_read_type(), [("AA", 100), ("CC", 100)]).sample_ids
+    _ = add_read_type("1x50")
+    expect lab.load(tess, plan(tess, 1).id, waiting.map(id => (id, 60))).status() == 204
+
+    if analyzed == :before_flood { lab.write(["analyze"]) }
+    lab.write([
+      """
+        insert into orders (researcher_id, name, read_type_id, cents_per_million)
+        select 1, 'flood', 1 + number / 20, 0 from generate_series(0, 39) as number
+        """,
+      """
+        insert into sample (order_id, name, tag, reads_ordered)
+        select id, 'flood', 'GG', 100 from orders, generate_series(1, {20_000 / (last - first + 1)})
+        where id between {first} and {last} order by id
+        """,
+    ])
+    if analyzed == :after_flood { lab.write(["analyze"]) }
+
+    (planned, rows_read) = plan_and_count_rows(tess)
+    expect planned == waiting and waiting.size <= rows_read < 100
   })
 }
 
