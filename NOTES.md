@@ -23,6 +23,7 @@
 12. Correcting a tag never changes my sample's usable reads or my bill.
 13. A finished run always shows the tags that it finished with.
 14. A good run's reads never change or stop counting, unless the request says to overwrite them.
+15. Samples that are awaiting intake never keep mine from being planned.
 
 ## Other rules
 - A sample is complete once its usable reads are at least (100 − tolerance) percent of those ordered,
@@ -88,6 +89,7 @@
 - Reads are counted toward an order oldest run first. Each line of a bill is rounded down to a cent.
 - An order keeps the price that it was placed at, and can't be edited, apart from its samples' tags.
 - An account can have 10,000 orders and 10,000 comparisons. A number of reads is at most a trillion.
-  Nothing else limits what an account stores, which can reach some 5 GB, or its rate of requests.
+  Nothing else limits what an account stores, which can take some 10 GB of disk, or its rate of
+  requests.
 - A researcher may tell how busy the lab is, from ids that are numbered across it and from a sample
   that's left waiting. Neither says whose the other samples are.

@@ -154,3 +154,6 @@ Whichever route writes to it, the database refuses:
   taken about 4 s with 300,000 waiting, or with 500,000 finished. It runs out of memory at about
   1.3 million that are waiting or on hold, and sooner if they have long names or many runs. Other
   writes can stop it sooner too: with 900,000 waiting, one intake check a second made it answer 503.
+- **Samples that are awaiting intake.** src/runs.tests has Postgres count the rows that a plan reads,
+  to show that it skips them. slow/flood.py, which the gate doesn't run, times plans and the queue
+  beside 9.9 million of them, during intake checks.

@@ -279,7 +279,8 @@ pub Migrations is db.Schema {
     db_rules.drop("a_sample_keeps_its_terms"),
     // A transaction can only change or fail the good run that its lab.open_run names. That's the
     // one that it has just made good, or the one that its request said to overwrite. A failed run
-    // is opened too, so that it's a_failed_run_stays_failed that refuses its results, at the commit.
+    // is opened too, so that it's a_failed_run_stays_failed that refuses its results, at the
+    // commit.
     db.step(
       "guard_good_runs",
       """
@@ -303,6 +304,14 @@ pub Migrations is db.Schema {
           when (old.run_state = 'good' and new.reads <> old.reads
             and current_setting('lab.open_run', true) is distinct from old.run_id::text)
           execute function refuse_write()
+        """,
+    ),
+    // runs.unfinished finds its samples by this. Only staff can add one to it, by an intake check.
+    db.step(
+      "index_checked_samples",
+      """
+        create index concurrently if not exists checked_sample_by_order on sample (order_id)
+        where intake <> 'pending'
         """,
     ),
   ]

@@ -46,8 +46,14 @@ fn requests(candidates: [Sample]) -> List<Slot> {
 
 // The condition leaves out the lab's finished work, so that it isn't loaded. It repeats the rule
 // for being short where no proof can see it, so runs.tests compares it with `need` on every short
-// history. With a join in place of the array, Postgres scans every read type's samples.
+// history. With a join in place of the array, Postgres scans every read type's samples. And its
+// test of intake has to match checked_sample_by_order's, or Postgres reads all that are awaiting
+// intake.
 fn unfinished(edit tx: Tx, staff: Staff<Text>, read_type_id: Int) -> List<Sample> {
+  // Until Postgres's statistics catch up with a flood of orders, it expects millions of rows, and
+  // would spend much longer compiling the query than running it.
+  _ = tx.one<Text>("select set_config('jit', 'off', true)")
+
   lab = access.whole_lab(staff)
   samples.load(edit tx, lab, """
     intake <> 'pending' and not is_stopped
