@@ -54,6 +54,7 @@ and admins, see everyone's.
 | `PUT /runs/:id/results`, `POST /runs/:id/fail` | staff | Loads each sample's reads, or marks the run as failed. To change a good run's results or to fail it, add `?overwrite=true`. Otherwise that's 409 `run_has_results`, even for an admin, since the id may be mistyped. The results that it already has can always be sent again |
 | `POST /comparisons`, `DELETE /comparisons/:id` | owner | Plans a comparison of 2 to 1,000 samples, or drops one |
 | `GET /comparisons`, `/comparisons/:id` | owner, staff | Whether each `is_ready`, and what it's `held_up_by` |
+| `GET /healthz` | anyone, with no token | 200 if the database answers within 3 s, and otherwise 503 |
 
 A list takes `limit`, and `after` from the last page's `next`. A write that's sent again with the
 same `Idempotency-Key` header within a day is only done once, apart from making a token. NOTES.md has
@@ -149,6 +150,7 @@ Whichever route writes to it, the database refuses:
   and other checks. A release races another and a stop, and a new policy races a plan. A tag's
   correction races another, a plan, results and a failing of its run. Results are also loaded, and a
   tag corrected, under simulated faults.
+- **The health check.** src/health.tests takes the database through generated outages and returns.
 - **Size.** test/full_size.py sends the largest requests to two real servers, and plans a run from a
   backlog of 80,000 samples. Planning slows as a read type's waiting and finished samples grow. It has
   taken about 4 s with 300,000 waiting, or with 500,000 finished. It runs out of memory at about

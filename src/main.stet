@@ -5,6 +5,7 @@ import cores
 import keys
 import settings
 import system
+import tasks
 import server/config
 import server/db { Db, Tx }
 import server/http
@@ -26,7 +27,12 @@ fn add_routes(edit router: http.Router<Text>) {
   runs.add_routes(edit router)
   results.add_routes(edit router)
   comparisons.add_routes(edit router)
-  router.health("/healthz", () => true)
+  router.health("/healthz", is_database_up)
+}
+
+// The wait is long enough for the pool to replace connections that an outage left dead, which takes 2 s.
+fn is_database_up() -> Bool {
+  tasks.limit_waits(3s, () => db.one<Int>("select 1") == 1) catch _ { false }
 }
 
 // HOSTS lists the names that the server answers to, and DATABASE_URL names the database.
