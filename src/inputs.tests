@@ -52,3 +52,27 @@ test "a list applies its own filter, however that's spelled, and pages it" {
     }
   })
 }
+
+table Listing | path: Str      | filter: Str? {
+  read_types  | "/read-types"  | none
+  orders      | "/orders"      | none
+  samples     | "/samples"     | "intake"
+  runs        | "/runs"        | "state"
+  comparisons | "/comparisons" | none
+}
+
+type ShortText = Text where it.size <= 40
+
+test "a list only answers if it knows every parameter" (other: ShortText, is_first: Bool) {
+  set_time_limit(2m)
+  with_server(
+    () => for list in Listing.all {
+      for name in ["after", "intake", "state", "Limit", "state{other}", "{other}intake", other] {
+        pair = "{name.percent_encode()}="
+        query = if is_first { "{pair}&limit=1" } else { "limit=1&{pair}" }
+        is_known = name == "after" or list.filter == name
+        expect lab.admin().get("{list.path}?{query}").status() == if is_known { 200 } else { 400 }
+      }
+    }
+  )
+}
