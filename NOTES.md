@@ -24,6 +24,7 @@
 13. A finished run always shows the tags that it finished with.
 14. A good run's reads never change or stop counting, unless the request says to overwrite them.
 15. Samples that are awaiting intake never keep mine from being planned.
+16. A list never answers as if it had applied a filter that it ignored.
 
 ## Other rules
 - A sample is complete once its usable reads are at least (100 − tolerance) percent of those ordered,

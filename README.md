@@ -56,9 +56,10 @@ and admins, see everyone's.
 | `GET /comparisons`, `/comparisons/:id` | owner, staff | Whether each `is_ready`, and what it's `held_up_by` |
 | `GET /healthz` | anyone, with no token | 200 if the database answers within 3 s, and otherwise 503 |
 
-A list takes `limit`, and `after` from the last page's `next`. A write that's sent again with the
-same `Idempotency-Key` header within a day is only done once, apart from making a token. NOTES.md has
-the finer rules, such as who pays for what.
+A list takes `limit`, `after` from the last page's `next`, and the filter that's shown above, if it has
+one. Any other parameter is 400, with its name in `field`. A write that's sent again with the same
+`Idempotency-Key` header within a day is only done once, apart from making a token. NOTES.md has the
+finer rules, such as who pays for what.
 
 A build from before top-up policies still runs on this database, but ignores them. So set a policy
 only once every copy of the server has been replaced.
@@ -150,6 +151,7 @@ Whichever route writes to it, the database refuses:
   and other checks. A release races another and a stop, and a new policy races a plan. A tag's
   correction races another, a plan, results and a failing of its run. Results are also loaded, and a
   tag corrected, under simulated faults.
+- **Lists.** src/inputs.tests sends each one generated parameters, and expects it to take only its own.
 - **The health check.** src/health.tests takes the database through generated outages and returns.
 - **Size.** test/full_size.py sends the largest requests to two real servers, and plans a run from a
   backlog of 80,000 samples. Planning slows as a read type's waiting and finished samples grow. It has

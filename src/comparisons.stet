@@ -80,9 +80,10 @@ fn load_view(edit tx: Tx, user: MaybeStaff<Text>, comparison: Comparison) -> Com
 fn list_comparisons(
   user: MaybeStaff<Text>,
   edit tx: Tx,
+  request: http.Request,
   paging: owned.Wanted<20>,
 ) -> Page<ComparisonView> {
-  page = tx.page<Comparison>(access.visible_comparisons(user), "id", paging.page())
+  page = tx.page<Comparison>(access.visible_comparisons(user), "id", inputs.page(request, paging))
   Page { items: page.items.map(each => load_view(edit tx, user, each)), next: page.next }
 }
 

@@ -30,7 +30,8 @@ fn add_routes(edit router: http.Router<Text>) {
   router.health("/healthz", is_database_up)
 }
 
-// The wait is long enough for the pool to replace connections that an outage left dead, which takes 2 s.
+// The wait is long enough for the pool to replace connections that an outage left dead, which takes
+// 2 s.
 fn is_database_up() -> Bool {
   tasks.limit_waits(3s, () => db.one<Int>("select 1") == 1) catch _ { false }
 }

@@ -53,8 +53,8 @@ data Order is Json, Row {
   placed_at: Moment,
 }
 
-fn list_orders(user: MaybeStaff<Text>, paging: Paging) -> Page<Order> {
-  db.page<Order>(access.visible(user).orders, "id", paging.page())
+fn list_orders(user: MaybeStaff<Text>, request: http.Request, paging: Paging) -> Page<Order> {
+  db.page<Order>(access.visible(user).orders, "id", inputs.page(request, paging))
 }
 
 data OrderView is Json { order: format.Flat<Order>, is_complete: Bool, samples: List<SampleView> }

@@ -23,8 +23,8 @@ pub fn named_in_body(edit tx: Tx, id: Int) -> ReadType {
   error.check_field("read_type_id", found, "isn't one of the lab's read types")
 }
 
-fn list_read_types(_: SignedIn<Text>, paging: Paging) -> Page<ReadType> {
-  db.page<ReadType>(access.read_types(), "id", paging.page())
+fn list_read_types(_: SignedIn<Text>, request: http.Request, paging: Paging) -> Page<ReadType> {
+  db.page<ReadType>(access.read_types(), "id", inputs.page(request, paging))
 }
 
 data NewReadType is Json { name: Name, cents_per_million: Price }

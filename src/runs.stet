@@ -168,10 +168,15 @@ data Run is Json, Row {
 
 data Filter is http.Query { state: RunState? = none }
 
-fn list_runs(staff: Staff<Text>, filter: Filter, paging: Paging) -> Page<Run> {
+fn list_runs(
+  staff: Staff<Text>,
+  request: http.Request,
+  filter: Filter,
+  paging: Paging,
+) -> Page<Run> {
   var rows = access.runs(staff)
   if filter.state is some(state) { rows = rows.where("state = {state}") }
-  db.page<Run>(rows, "id", paging.page())
+  db.page<Run>(rows, "id", inputs.page(request, paging, filters: ["state"]))
 }
 
 data Entry is Json, Row {

@@ -127,13 +127,14 @@ data Listed is Row { id: Int }
 fn list_samples(
   user: MaybeStaff<Text>,
   edit tx: Tx,
+  request: http.Request,
   filter: Filter,
   paging: Paging,
 ) -> Page<SampleView> {
   reach = access.visible(user)
   var rows = reach.samples()
   if filter.intake is some(intake) { rows = rows.where("intake = {intake}") }
-  page = tx.page<Listed>(rows, "id", paging.page())
+  page = tx.page<Listed>(rows, "id", inputs.page(request, paging, filters: ["intake"]))
   ids = page.items.map(listed => listed.id)
   Page {
     items: load(edit tx, reach, "id = any({ids})").map(sample => sample.view()),
