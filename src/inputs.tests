@@ -65,9 +65,10 @@ type ShortText = Text where it.size <= 40
 
 test "a list only answers if it knows every parameter" (other: ShortText, is_first: Bool) {
   set_time_limit(2m)
+  names: List<Text> = ["after", "intake", "state", "Limit", "state{other}", "{other}intake", other]
   with_server(
     () => for list in Listing.all {
-      for name in ["after", "intake", "state", "Limit", "state{other}", "{other}intake", other] {
+      for name in names {
         pair = "{name.percent_encode()}="
         query = if is_first { "{pair}&limit=1" } else { "limit=1&{pair}" }
         is_known = name == "after" or list.filter == name
