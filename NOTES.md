@@ -1,10 +1,7 @@
 # Notes
 
 ## Open questions about the spec
-- What should happen if a corrected tag clashes with another in the sample's planned run? The ticket
-  lets any planned sample be corrected and stay in its run, which would break rule 1. For now that's
-  refused, and staff can cancel the plan, correct the tag and plan again. The other way would be to
-  take the sample out of the run, but it may be on the sequencer by then.
+None.
 
 ## Rules that must always hold
 1. Two samples with the same tag never share a planned run, even after a tag is corrected.

@@ -46,7 +46,7 @@ and admins, see everyone's.
 | `GET /samples?intake=`, `/samples/:id` | owner, staff | A `status` is `awaiting_intake`, `waiting`, `on_hold`, `planned`, `complete` or `stopped`. A waiting sample's `next_run` says what it needs and who pays |
 | `POST /samples/:id/stop` | owner, staff | Keeps the sample out of any further run |
 | `POST /samples/:id/release` | staff | Gives a sample that's on hold one more top-up |
-| `PUT /samples/:id/tag` | staff | Corrects the sample's `tag`, whatever its status. Its planned run shows the new one, and finished runs keep theirs. A tag that clashes with another in its planned run is 409 `tag_clash` |
+| `PUT /samples/:id/tag` | staff | Corrects the sample's `tag`, whatever its status. Its planned run shows the new one, and finished runs keep theirs. A tag that clashes with another in its planned run is 409 `tag_clash`, since the sample may already be on the sequencer. If the tags really do clash, staff should cancel or fail that run |
 | `POST /intake-checks` | staff | Records the ids that `passed` and that `failed`. Once a sample is in a run, only an admin can change its check, and only from failed to passed, which takes its top-ups off the bill |
 | `GET /read-types/:id/queue` | staff | How many samples and reads are waiting, and the ids that are `on_hold`, lowest first |
 | `POST /runs`, `DELETE /runs/:id` | staff | Plans the next run, of `capacity` reads and up to 2,000 samples, or cancels a plan. With nothing waiting that's 409 `nothing_to_run`, and with no room for the first top-up's minimum, 409 `capacity_too_small` |
@@ -62,7 +62,8 @@ one. Any other parameter is 400, with its name in `field`. A write that's sent a
 finer rules, such as who pays for what.
 
 A build from before top-up policies still runs on this database, but ignores them. So set a policy
-only once every copy of the server has been replaced.
+only once every copy of the server has been replaced. A build from before `overwrite` runs too, but
+can't change or fail a good run.
 
 ## What's proved, and what isn't
 ### Proved

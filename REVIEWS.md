@@ -1,4 +1,5 @@
 # Reviews
+The owner has ruled on cases 1 to 17. Cases 7, 11, 12, 16 and 17 are fixed, and the rest stand as built.
 
 ## 2027-01-07, at 666653f
 **No bug found.**
