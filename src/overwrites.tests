@@ -73,6 +73,7 @@ test "a good run is only failed if told to overwrite" {
     expect_kept(fail_run(lab.admin(), 1, "?overwrite=false"))
     expect tess.get("/runs/1").text_at("state") == "good" and bill() == 100
 
+    expect load(ann, 1, [(1, 0)], overwrite).status() == 403
     expect fail_run(ann, 1, overwrite).status() == 403
     expect fail_run(tess, 99).status() == 404 and fail_run(tess, 99, overwrite).status() == 404
     expect fail_run(tess, 1, overwrite).status() == 204 and bill() == 0
