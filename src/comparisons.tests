@@ -26,7 +26,7 @@ test "a comparison across two orders is ready only while all of its samples are 
     expect ann.get(path).json_at("is_ready") == "true"
 
     expect lab.fail_run(tess, first, lab.overwrite).status() == 204
-    expect ann.post("/samples/{dry}/stop", "").status() == 204
+    expect lab.stop(ann, dry).status() == 204
     shown = ann.get(path)
     expect shown.json_at("is_ready") == "false" and shown.int_at("held_up_by.size") == 2
     expect shown.text_at("held_up_by.0.status") == "stopped"

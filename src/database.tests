@@ -1,7 +1,7 @@
 import keys
 import sql
 import server/scenarios
-import ./lab { with_server }
+import ./lab { ann_orders, sequence, with_server }
 
 with scenarios, Keys, keys.KeyChecks = lab.fake_keys()
 
@@ -39,11 +39,8 @@ test "the database refuses a shared tag or a second plan, whatever writes to it"
 
 test "the database refuses to make a shortfall chargeable, whatever writes to it" {
   with_server(() => {
-    (tess, read_type) = (lab.technician(), lab.add_read_type())
-    _ = lab.passed_order(lab.researcher("ann"), read_type, [("AA", 100)])
-    for _ in 0..2 {
-      expect lab.load(tess, lab.plan(tess, read_type, 40).id, [(1, 30)]).status() == 204
-    }
+    (tess, _) = ann_orders(["AA"])
+    for _ in 0..2 { _ = sequence(tess, [30], capacity: 40) }
 
     // Runs were planned for 80 of its reads and gave 60, so only 20 more can be initial.
     lab.write(["insert into run (read_type_id, capacity) values (1, 100)"])
@@ -62,10 +59,9 @@ test "the database refuses to make a shortfall chargeable, whatever writes to it
 
 test "the database refuses to rewrite what was ordered or run, whatever writes to it" {
   with_server(() => {
-    (tess, read_type) = (lab.technician(), lab.add_read_type())
-    _ = lab.passed_order(lab.researcher("ann"), read_type, [("AA", 100)])
-    expect lab.load(tess, lab.plan(tess, read_type).id, [(1, 60)]).status() == 204
-    expect tess.post("/samples/1/stop", "").status() == 204
+    (tess, _) = ann_orders(["AA"])
+    _ = sequence(tess, [60])
+    expect lab.stop(tess, 1).status() == 204
 
     expect refusing_key("update orders set cents_per_million = 7") == "an_order_is_final"
     sample_rule = "a_sample_keeps_its_order_and_stop"
@@ -83,11 +79,10 @@ test "the database refuses to rewrite what was ordered or run, whatever writes t
 
 test "the database has a plan follow its sample's tag and a finished run keep its own" {
   with_server(() => {
-    (tess, read_type) = (lab.technician(), lab.add_read_type())
-    _ = lab.passed_order(lab.researcher("ann"), read_type, [("AA", 100), ("CC", 100), ("CC", 100)])
-    expect lab.load(tess, lab.plan(tess, read_type).id, [(1, 60), (2, 60)]).status() == 204
-    expect tess.post("/runs/{lab.plan(tess, read_type).id}/fail", "").status() == 204
-    expect lab.plan(tess, read_type).sample_ids == [1, 2]
+    (tess, _) = ann_orders(["AA", "CC", "CC"])
+    _ = sequence(tess, [60, 60])
+    expect lab.fail_run(tess, lab.plan(tess, 1).id).status() == 204
+    expect lab.plan(tess, 1).sample_ids == [1, 2]
 
     expect refusing_key("update sample set tag = 'CC' where id = 1") == "tag_once_in_a_run"
     expect refusing_key("update sample set tag = 'GG' where id = 1") is none
@@ -108,10 +103,8 @@ test "the database has a plan follow its sample's tag and a finished run keep it
 
 test "the database only lets a declared admin change a run sample's intake, and only to passed" {
   with_server(() => {
-    (tess, read_type) = (lab.technician(), lab.add_read_type())
-    _ = lab.order(lab.researcher("ann"), read_type, [("AA", 100)])
-    expect lab.check_in(tess, failed: [1]).status() == 204
-    _ = lab.plan(tess, read_type)
+    (tess, _) = ann_orders(["AA"], intake: :failed)
+    _ = lab.plan(tess, 1)
 
     expect refusing_key("update sample set intake = 'passed'") == "a_late_pass_needs_an_admin"
     for (intake, is_refused) in [("pending", true), ("passed", false), ("failed", true)] {
@@ -125,9 +118,8 @@ test "the database only lets a declared admin change a run sample's intake, and 
 
 test "the database keeps a good run's reads, unless the transaction has opened that very run" {
   with_server(() => {
-    (tess, read_type) = (lab.technician(), lab.add_read_type())
-    _ = lab.passed_order(lab.researcher("ann"), read_type, [("AA", 100)])
-    expect lab.load(tess, lab.plan(tess, read_type).id, [(1, 60)]).status() == 204
+    (tess, _) = ann_orders(["AA"])
+    _ = sequence(tess, [60])
 
     rule = "a_good_run_keeps_its_reads"
     expect refusing_key("update placement set reads = 61") == rule

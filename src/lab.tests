@@ -8,7 +8,9 @@ import server/scenarios { Reply, TestClient, as_user }
 import server/test_db
 import ./database
 import ./main
+import ./progress { Intake }
 
+// ## The server and its database
 const admin_token: Str = "the admin's token for tests"
 
 // The test database accepts any client, so its password is empty.
@@ -18,6 +20,18 @@ pub fn fake_keys() -> FakeKeys {
 
 pub fn with_server(scene: fn()) { test_db.run(main.main, database.Migrations.steps, scene) }
 
+pub fn count(query: Sql) -> Int {
+  test_db.rows(query)[0][0]?.to_int() else panic("not a count")
+}
+
+// Sends writes straight to the scene's database, as one transaction.
+pub fn write(statements: [sql.Statement]) {
+  with db.Pool = db.new_pool(), db.Db = test_db.of_scene() {
+    db.transaction(tx => for statement in statements { tx.execute(statement) })
+  }
+}
+
+// ## Callers
 pub fn with_token(name: Str, token: Str) -> TestClient {
   as_user(name).with_header("authorization", "Bearer {token}")
 }
@@ -33,6 +47,7 @@ pub fn add_account(name: Str, role: Str) -> TestClient {
 pub fn researcher(name: Str) -> TestClient { add_account(name, "researcher") }
 pub fn technician(name: Str = "tess") -> TestClient { add_account(name, "technician") }
 
+// ## Requests
 // At this price, a read costs a cent.
 pub fn add_read_type(name: Str = "2x150") -> Int {
   body = json.object().text("name", name).int("cents_per_million", 1_000_000).finish()
@@ -96,17 +111,6 @@ pub fn plan(client: TestClient, read_type: Int, capacity: Int = 1_000) -> Placed
   read_placed(try_plan(client, read_type, capacity))
 }
 
-pub fn count(query: Sql) -> Int {
-  test_db.rows(query)[0][0]?.to_int() else panic("not a count")
-}
-
-// Sends writes straight to the scene's database, as one transaction.
-pub fn write(statements: [sql.Statement]) {
-  with db.Pool = db.new_pool(), db.Db = test_db.of_scene() {
-    db.transaction(tx => for statement in statements { tx.execute(statement) })
-  }
-}
-
 data Yield is Json { sample_id: Int, reads: Int }
 
 pub const overwrite: Str = "?overwrite=true"
@@ -121,9 +125,66 @@ pub fn fail_run(client: TestClient, run: Int, query: Str = "") -> Reply {
   client.post("/runs/{run}/fail{query}", "")
 }
 
+pub fn cancel(client: TestClient, run: Int) -> Reply { client.delete("/runs/{run}") }
+
+pub fn stop(client: TestClient, sample: Int) -> Reply { client.post("/samples/{sample}/stop", "") }
+
+pub fn release(client: TestClient, sample: Int) -> Reply {
+  client.post("/samples/{sample}/release", "")
+}
+
 pub fn compare(client: TestClient, sample_ids: [Int], name: Str = "drought") -> Reply {
   client.post(
     "/comparisons",
     json.object().text("name", name).put("sample_ids", sample_ids).finish(),
   )
+}
+
+// ## The usual scene
+// Ann orders 100 reads of each tag, at a cent a read, and their intake check is recorded. They're
+// samples 1, 2 and so on of order 1, of read type 1. Returns a technician and Ann.
+pub fn ann_orders(
+  tags: [Str],
+  intake: Intake = :passed,
+  policy: Str? = none,
+) -> (TestClient, TestClient) {
+  (tess, ann, read_type) = (technician(), researcher("ann"), add_read_type())
+  if policy is some(body) { expect set_policy(tess, read_type, body).status() == 204 }
+  ids = order(ann, read_type, tags.map(tag => (tag, 100))).sample_ids
+  match intake {
+    :pending => {}
+    :passed => expect check_in(tess, passed: ids).status() == 204
+    :failed => expect check_in(tess, failed: ids).status() == 204
+  }
+
+  (tess, ann)
+}
+
+// Plans a run of read type 1, and loads these reads for its samples, lowest id first. Returns the
+// run's id.
+pub fn sequence(client: TestClient, reads: [Int], capacity: Int = 1_000) -> Int {
+  run = plan(client, 1, capacity)
+  expect run.sample_ids.size == reads.size
+  results = List.filled_by(reads.size, at => (run.sample_ids[at], reads[at]))
+  expect load(client, run.id, results).status() == 204
+  run.id
+}
+
+// A sample's status and missing reads, and any next run's kind, reads and payer.
+pub fn state(client: TestClient, sample: Int = 1) -> Text {
+  shown = client.get("/samples/{sample}")
+  summary = "{shown.text_at("status")}, {shown.int_at("missing_reads")} missing"
+  if not shown.contains("next_run") { return summary }
+  (kind, payer) = (shown.text_at("next_run.kind"), shown.text_at("next_run.payer"))
+  "{summary}: {kind} of {shown.int_at("next_run.reads")}, {payer} pays"
+}
+
+// A waiting sample's `next_run`, as JSON.
+pub fn next_run(client: TestClient, sample: Int = 1) -> Text {
+  client.get("/samples/{sample}").json_at("next_run")
+}
+
+// An order's total so far, in cents.
+pub fn bill(client: TestClient, order_id: Int = 1) -> Int {
+  client.get("/orders/{order_id}/bill").int_at("total_cents")
 }

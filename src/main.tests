@@ -25,10 +25,10 @@ fn set_up_researcher(name: Str) -> Customer {
   _ = lab.set_policy(tess, read_type, `{"max_top_ups":0}`)
   held = lab.passed_order(client, read_type, [("TA", 100), ("TC", 100)]).sample_ids
   _ = lab.load(tess, lab.plan(tess, read_type).id, held.map(id => (id, 0)))
-  _ = tess.post("/samples/{held[0]}/release", "")
+  _ = lab.release(tess, held[0])
 
   mistyped = lab.passed_order(client, read_type, [("GG", 100)]).sample_ids[0]
-  _ = tess.delete("/runs/{lab.plan(tess, read_type).id}")
+  _ = lab.cancel(tess, lab.plan(tess, read_type).id)
   _ = lab.plan(tess, read_type)
   _ = lab.correct_tag(tess, mistyped, "GT")
   for path in ["/orders", "/samples", "/comparisons"] {
@@ -89,7 +89,7 @@ fn sequence_beside_bo(
   run = lab.plan(tess, 1)
   expect run.sample_ids.size == 4
   _ = lab.load(tess, run.id, run.sample_ids.map(id => (id, if ids.has(id) { reads } else { 60 })))
-  if not has_passed { _ = ann.post("/samples/{ids[0]}/stop", "") }
+  if not has_passed { _ = lab.stop(ann, ids[0]) }
   lab.compare(ann, ids, name)
 }
 
@@ -112,7 +112,7 @@ test "no reply or refusal tells Bo what Ann ordered, or how it went" {
     _ = lab.compare(bo, bos, "roots")
     for id in 3..=4 {
       _ = lab.compare(bo, [bos[0], id])
-      _ = bo.post("/samples/{id}/stop", "")
+      _ = lab.stop(bo, id)
     }
 
     worlds.also_get([

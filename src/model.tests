@@ -302,7 +302,7 @@ fn Model.set_policy(edit self, read_type: ReadType, policy: Policy) {
 fn Model.release(edit self, id: Int) {
   at = @samples.find_where(sample => sample.id == id) else panic("no such sample")
   is_held = @status(@samples[at]) == "on_hold"
-  expect @tess.post("/samples/{id}/release", "").status() == if is_held { 204 } else { 409 }
+  expect lab.release(@tess, id).status() == if is_held { 204 } else { 409 }
   if is_held { @samples[at].released_until = @top_ups(@samples[at]) + 1 }
 }
 
@@ -398,12 +398,12 @@ fn Model.take_step(edit self, step: Step) {
     :fail_run(pick, overwrite) => @fail_run(pick, overwrite)
     :cancel(pick) => if picked(@runs.size, pick) is some(at) {
       is_planned = @runs[at].state == :planned
-      expect @tess.delete("/runs/{@runs[at].id}").status() == if is_planned { 204 } else { 409 }
+      expect lab.cancel(@tess, @runs[at].id).status() == if is_planned { 204 } else { 409 }
       if is_planned { @runs.remove(at) }
     }
     :stop(who, pick) => if picked(@samples.size, pick) is some(at) {
       is_theirs = @samples[at].order.owner == who
-      reply = @researchers[Int(who)].post("/samples/{@samples[at].id}/stop", "")
+      reply = lab.stop(@researchers[Int(who)], @samples[at].id)
       expect reply.status() == if is_theirs { 204 } else { 404 }
       if is_theirs { @samples[at].is_stopped = true }
     }

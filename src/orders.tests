@@ -80,7 +80,7 @@ test "the lab pays to top up a sample that passed intake, and the customer one t
     expect researcher("bo").get("/orders/{placed.id}/bill").status() == 404
 
     expect lab.fail_run(tess, first, lab.overwrite).status() == 204
-    expect ann.get("/orders/{placed.id}/bill").int_at("total_cents") == 50
+    expect lab.bill(ann, placed.id) == 50
   })
 }
 
@@ -95,9 +95,8 @@ test "the lab also pays when the repeat of a failed run falls short, after an ea
 
     // The repeat is planned for all 60 reads that are missing, and gives half of them.
     expect load(tess, plan(tess, read_type).id, [(id, 30)]).status() == 204
-    expect ann.get("/samples/{id}").json_at("next_run")
-      == `{"kind":"top_up","reads":30,"payer":"lab"}`
+    expect lab.next_run(ann, id) == `{"kind":"top_up","reads":30,"payer":"lab"}`
     expect load(tess, plan(tess, read_type).id, [(id, 30)]).status() == 204
-    expect ann.get("/orders/{placed.id}/bill").int_at("total_cents") == 30
+    expect lab.bill(ann, placed.id) == 30
   })
 }

@@ -6,21 +6,10 @@ import server/db { Schema }
 import server/scenarios { Reply, TestClient }
 import server/test_db
 import ./database
-import ./lab { fail_run, load, overwrite, plan, with_server }
+import ./lab { ann_orders, bill, fail_run, load, next_run, overwrite, plan, with_server }
 import ./main
 
 with scenarios, Keys, keys.KeyChecks = lab.fake_keys()
-
-// Plans run 1, for order 1 of 100 reads of each tag. Returns a technician and the researcher.
-fn planned(tags: [Str]) -> (TestClient, TestClient) {
-  (tess, ann) = (lab.technician(), lab.researcher("ann"))
-  _ = lab.passed_order(ann, lab.add_read_type(), tags.map(tag => (tag, 100)))
-  _ = plan(tess, 1)
-  (tess, ann)
-}
-
-fn bill() -> Int { lab.admin().get("/orders/1/bill").int_at("total_cents") }
-fn next_run() -> Text { lab.admin().get("/samples/1").json_at("next_run") }
 
 fn expect_kept(reply: Reply) {
   expect reply.status() == 409
@@ -29,7 +18,8 @@ fn expect_kept(reply: Reply) {
 
 test "a top-up's results that are sent to the first run are refused" {
   with_server(() => {
-    (tess, ann) = planned(["AA"])
+    (tess, ann) = ann_orders(["AA"])
+    _ = plan(tess, 1)
     expect load(tess, 1, [(1, 10)]).status() == 204
     expect tess.get("/runs/{plan(tess, 1).id}").int_at("samples.0.planned_reads") == 90
 
@@ -37,28 +27,29 @@ test "a top-up's results that are sent to the first run are refused" {
     expect_kept(load(lab.admin(), 1, [(1, 100)]))
     expect_kept(load(tess, 1, [(1, 100)], "?overwrite=false"))
     expect tess.get("/runs/1").int_at("samples.0.reads") == 10
-    expect ann.get("/samples/1").text_at("status") == "planned" and bill() == 10
+    expect ann.get("/samples/1").text_at("status") == "planned" and bill(tess) == 10
 
     expect load(tess, 2, [(1, 100)]).status() == 204
-    expect ann.get("/samples/1").text_at("status") == "complete" and bill() == 10
+    expect ann.get("/samples/1").text_at("status") == "complete" and bill(tess) == 10
   })
 }
 
 test "a good run takes the same results again, and others only if told to overwrite" {
   with_server(() => {
-    (tess, _) = planned(["AA", "CC"])
+    (tess, _) = ann_orders(["AA", "CC"])
+    _ = plan(tess, 1)
     expect load(tess, 1, [(1, 60), (2, 100)]).status() == 204
-    expect load(tess, 1, [(2, 100), (1, 60)]).status() == 204 and bill() == 160
+    expect load(tess, 1, [(2, 100), (1, 60)]).status() == 204 and bill(tess) == 160
     expect_kept(load(tess, 1, [(1, 100), (2, 60)]))
-    expect bill() == 160
-    expect load(tess, 1, [(1, 70)]).text_at("code") == "bad_samples" and bill() == 160
+    expect bill(tess) == 160
+    expect load(tess, 1, [(1, 70)]).text_at("code") == "bad_samples" and bill(tess) == 160
     for value in ["maybe", "", "1", "on", "yes", "TRUE", "false&overwrite=true"] {
       expect load(tess, 1, [(1, 70), (2, 100)], "?overwrite={value}").status() == 400
-      expect fail_run(tess, 1, "?overwrite={value}").status() == 400 and bill() == 160
+      expect fail_run(tess, 1, "?overwrite={value}").status() == 400 and bill(tess) == 160
     }
 
-    expect load(tess, 1, [(1, 70), (2, 100)], overwrite).status() == 204 and bill() == 170
-    expect next_run() == `{"kind":"top_up","reads":30,"payer":"lab"}`
+    expect load(tess, 1, [(1, 70), (2, 100)], overwrite).status() == 204 and bill(tess) == 170
+    expect next_run(tess) == `{"kind":"top_up","reads":30,"payer":"lab"}`
 
     // That was for one request only.
     expect_kept(load(tess, 1, [(1, 60), (2, 100)]))
@@ -67,17 +58,18 @@ test "a good run takes the same results again, and others only if told to overwr
 
 test "a good run is only failed if told to overwrite" {
   with_server(() => {
-    (tess, ann) = planned(["AA"])
+    (tess, ann) = ann_orders(["AA"])
+    _ = plan(tess, 1)
     expect load(tess, 1, [(1, 100)]).status() == 204
     expect_kept(fail_run(tess, 1))
     expect_kept(fail_run(lab.admin(), 1, "?overwrite=false"))
-    expect tess.get("/runs/1").text_at("state") == "good" and bill() == 100
+    expect tess.get("/runs/1").text_at("state") == "good" and bill(tess) == 100
 
     expect load(ann, 1, [(1, 0)], overwrite).status() == 403
     expect fail_run(ann, 1, overwrite).status() == 403
     expect fail_run(tess, 99).status() == 404 and fail_run(tess, 99, overwrite).status() == 404
-    expect fail_run(tess, 1, overwrite).status() == 204 and bill() == 0
-    expect next_run() == `{"kind":"initial","reads":100,"payer":"customer"}`
+    expect fail_run(tess, 1, overwrite).status() == 204 and bill(tess) == 0
+    expect next_run(tess) == `{"kind":"initial","reads":100,"payer":"customer"}`
 
     expect fail_run(tess, 1).status() == 204
     refusal = load(tess, 1, [(1, each(100, 7))], each("", overwrite))
@@ -87,18 +79,20 @@ test "a good run is only failed if told to overwrite" {
 
 test "a planned run needs no overwrite, and one that gave no reads is kept like any other" {
   with_server(() => {
-    (tess, _) = planned(["AA"])
+    (tess, _) = ann_orders(["AA"])
+    _ = plan(tess, 1)
     expect fail_run(tess, 1).status() == 204
     expect load(tess, plan(tess, 1).id, [(1, 0)], overwrite).status() == 204
     expect_kept(load(tess, 2, [(1, 100)]))
     expect_kept(fail_run(tess, 2))
-    expect next_run() == `{"kind":"top_up","reads":100,"payer":"lab"}`
+    expect next_run(tess) == `{"kind":"top_up","reads":100,"payer":"lab"}`
   })
 }
 
 test "of two sets of results and a failing that arrive at once, just one is taken" {
   with_server(() => {
-    (tess, _) = planned(["AA"])
+    (tess, _) = ann_orders(["AA"])
+    _ = plan(tess, 1)
     staff = [tess, lab.technician("tom"), lab.technician("tia")]
     statuses = simulate(only: [], () => tasks.map_index(3, i => {
       reply = if i == 0 { fail_run(staff[i], 1) } else { load(staff[i], 1, [(1, 10 * i)]) }
@@ -106,7 +100,7 @@ test "of two sets of results and a failing that arrive at once, just one is take
     }))
 
     expect statuses.sorted() == [204, 409, 409]
-    expect statuses.find(204).map(i => 10 * i) == bill()
+    expect statuses.find(204).map(i => 10 * i) == bill(tess)
   })
 }
 
@@ -133,7 +127,7 @@ test "a good run that an earlier release stored is kept too" {
     admin = lab.admin()
     expect_kept(load(admin, 1, [(1, 70)]))
     expect_kept(fail_run(admin, 1))
-    expect load(admin, 1, [(1, 60)]).status() == 204 and bill() == 60
-    expect load(admin, 1, [(1, 70)], overwrite).status() == 204 and bill() == 70
+    expect load(admin, 1, [(1, 60)]).status() == 204 and bill(admin) == 60
+    expect load(admin, 1, [(1, 70)], overwrite).status() == 204 and bill(admin) == 70
   })
 }

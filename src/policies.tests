@@ -4,7 +4,10 @@ import server/scenarios { TestClient }
 import server/test_db
 import ./database
 import ./main
-import ./lab { add_read_type, researcher, set_policy, technician, with_server }
+import ./lab {
+  add_read_type, ann_orders, bill, researcher, sequence, set_policy, state, technician,
+  usual_policy, with_server,
+}
 
 with scenarios, Keys, keys.KeyChecks = lab.fake_keys()
 
@@ -24,7 +27,7 @@ test "a read type starts with the default policy, and staff replace all of it at
     _ = add_read_type("1x50")
 
     for (body, shown) in [
-      (lab.usual_policy, "5 25 20 2"),
+      (usual_policy, "5 25 20 2"),
       (`{"tolerance_percent":20,"min_top_up_reads":1000000000000}`, "20 0 1000000000000 null"),
       (`{"margin_percent":200,"max_top_ups":100}`, "0 200 1 100"),
       (`{"max_top_ups":null}`, "0 0 1 null"),
@@ -60,33 +63,9 @@ test "a policy that's refused changes nothing" {
 }
 
 // ## Tolerance
-// Plans a run of read type 1, and loads these reads for its samples. Returns the run's id.
-fn sequence(tess: TestClient, reads: [Int], capacity: Int = 1_000) -> Int {
-  run = lab.plan(tess, 1, capacity)
-  expect run.sample_ids.size == reads.size
-  results = List.filled_by(reads.size, at => (run.sample_ids[at], reads[at]))
-  expect lab.load(tess, run.id, results).status() == 204
-  run.id
-}
-
-// A sample's status and missing reads, and any next run's kind, reads and payer.
-fn state(client: TestClient, id: Int = 1) -> Text {
-  shown = client.get("/samples/{id}")
-  summary = "{shown.text_at("status")}, {shown.int_at("missing_reads")} missing"
-  if not shown.contains("next_run") { return summary }
-  (kind, payer) = (shown.text_at("next_run.kind"), shown.text_at("next_run.payer"))
-  "{summary}: {kind} of {shown.int_at("next_run.reads")}, {payer} pays"
-}
-
-fn bill(client: TestClient, order: Int = 1) -> Int {
-  client.get("/orders/{order}/bill").int_at("total_cents")
-}
-
 test "an order within its tolerance is complete, until its results are reloaded" {
   with_server(() => {
-    (tess, ann) = (technician(), researcher("ann"))
-    expect set_policy(tess, add_read_type(), `{"tolerance_percent":5}`).status() == 204
-    _ = lab.passed_order(ann, 1, [("AA", 100), ("CC", 100)])
+    (tess, ann) = ann_orders(["AA", "CC"], policy: `{"tolerance_percent":5}`)
     expect lab.compare(ann, [1, 2]).status() == 201
     run = sequence(tess, [95, 100])
 
@@ -119,18 +98,9 @@ test "a top-up's margin is rounded up, and it's between the minimum and a trilli
   expect widest.top_up_reads(each(max_reads / 3 + 1, max_reads)) == max_reads
 }
 
-// Under the usual policy, Ann orders 100 reads of each tag at a cent a read, and all pass intake.
-// Returns a technician and Ann.
-fn ordered(tags: [Str]) -> (TestClient, TestClient) {
-  (tess, ann) = (technician(), researcher("ann"))
-  expect set_policy(tess, add_read_type()).status() == 204
-  _ = lab.passed_order(ann, 1, tags.map(tag => (tag, 100)))
-  (tess, ann)
-}
-
 test "short samples are topped up with a margin or the minimum, at the lab's cost" {
   with_server(() => {
-    (tess, ann) = ordered(["AA", "CC", "GG"])
+    (tess, ann) = ann_orders(["AA", "CC", "GG"], policy: usual_policy)
     expect lab.compare(ann, [1, 2, 3]).status() == 201
     _ = sequence(tess, [95, 94, 59])
     expect state(ann, 1) == "complete, 5 missing"
@@ -146,7 +116,7 @@ test "short samples are topped up with a margin or the minimum, at the lab's cos
 
 test "a customer who pays for a top-up doesn't pay for its margin" {
   with_server(() => {
-    (tess, ann) = ordered(["AA"])
+    (tess, ann) = ann_orders(["AA"], policy: usual_policy)
     expect lab.check_in(tess, failed: [1]).status() == 204
     _ = sequence(tess, [60])
     expect state(ann) == "waiting, 40 missing: top_up of 50, customer pays"
@@ -161,7 +131,7 @@ test "a customer who pays for a top-up doesn't pay for its margin" {
 
 test "failing a top-up makes a sample that was within its tolerance short again" {
   with_server(() => {
-    (tess, ann) = ordered(["AA"])
+    (tess, ann) = ann_orders(["AA"], policy: usual_policy)
     _ = sequence(tess, [60])
     top_up = sequence(tess, [36])
     expect state(ann) == "complete, 4 missing"
@@ -172,8 +142,7 @@ test "failing a top-up makes a sample that was within its tolerance short again"
 
 test "an order keeps its tolerance, and the rest of a new policy applies at once" {
   with_server(() => {
-    (tess, ann) = (technician(), researcher("ann"))
-    _ = lab.passed_order(ann, add_read_type(), [("AA", 100)])
+    (tess, ann) = ann_orders(["AA"])
     expect set_policy(tess, 1).status() == 204
     _ = lab.passed_order(ann, 1, [("CC", 100)])
     _ = sequence(tess, [96, 96])
@@ -190,7 +159,7 @@ test "an order keeps its tolerance, and the rest of a new policy applies at once
 
 test "a new policy changes no run that's already planned" {
   with_server(() => {
-    (tess, ann) = ordered(["AA"])
+    (tess, ann) = ann_orders(["AA"], policy: usual_policy)
     _ = sequence(tess, [60])
     run = lab.plan(tess, 1).id
     expect set_policy(tess, 1, `{"min_top_up_reads":500,"max_top_ups":0}`).status() == 204
@@ -201,7 +170,7 @@ test "a new policy changes no run that's already planned" {
 
 test "a top-up is cut short to fill a run, but not below the minimum" {
   with_server(() => {
-    (tess, ann) = ordered(["AA", "CC"])
+    (tess, ann) = ann_orders(["AA", "CC"], policy: usual_policy)
     _ = sequence(tess, [60, 60])
     _ = lab.passed_order(ann, 1, [("GG", 100)])
     refusal = lab.try_plan(tess, 1, 19)
@@ -214,7 +183,7 @@ test "a top-up is cut short to fill a run, but not below the minimum" {
       expect run.sample_ids == [1, 2, 3][..reads.size]
       shown = tess.get("/runs/{run.id}")
       expect List.filled_by(reads.size, at => shown.int_at("samples.{at}.planned_reads")) == reads
-      expect tess.delete("/runs/{run.id}").status() == 204
+      expect lab.cancel(tess, run.id).status() == 204
     }
   })
 }
@@ -230,7 +199,7 @@ fn only_held(ids: [Int]) -> Text {
 
 // Sample 1 gets nothing in run 1, and its two top-ups give 0 and 10 in runs 2 and 3.
 fn held_sample() -> (TestClient, TestClient) {
-  (tess, ann) = ordered(["AA"])
+  (tess, ann) = ann_orders(["AA"], policy: usual_policy)
   _ = sequence(tess, [0])
   for reads in [0, 10] {
     expect state(ann) == "waiting, 100 missing: top_up of 125, lab pays"
@@ -274,7 +243,7 @@ test "a held sample waits again if the limit is raised far enough, or a top-up i
 
 test "a top-up that was cut short counts toward the limit, and held samples are listed in order" {
   with_server(() => {
-    (tess, _) = ordered(["AA", "CC", "GG"])
+    (tess, _) = ann_orders(["AA", "CC", "GG"], policy: usual_policy)
     _ = sequence(tess, [0, 100, 0])
     for _ in 0..4 { _ = sequence(tess, [20], capacity: 20) }
     expect queue(tess) == only_held([1, 3])
@@ -283,56 +252,54 @@ test "a top-up that was cut short counts toward the limit, and held samples are 
 
 test "initial reads are never held, and a held sample can be stopped" {
   with_server(() => {
-    (tess, ann) = ordered(["AA"])
-    policy = lab.usual_policy.replace(`"max_top_ups":2`, `"max_top_ups":0`)
+    (tess, ann) = ann_orders(["AA"], policy: usual_policy)
+    policy = usual_policy.replace(`"max_top_ups":2`, `"max_top_ups":0`)
     expect set_policy(tess, 1, policy).status() == 204
     _ = sequence(tess, [40], capacity: 70)
     expect state(ann) == "waiting, 60 missing: initial of 30, customer pays"
     _ = sequence(tess, [30])
     expect state(ann) == "on_hold, 30 missing" and bill(ann) == 70
 
-    expect ann.post("/samples/1/stop", "").status() == 204
+    expect lab.stop(ann, 1).status() == 204
     expect state(ann) == "stopped, 30 missing" and queue(tess) == only_held([])
-    expect release(tess) == 409
+    expect lab.release(tess, 1).status() == 409
   })
 }
 
 // ## Releases
-fn release(client: TestClient, id: Int = 1) -> Int {
-  client.post("/samples/{id}/release", "").status()
-}
-
 const released: Str = "waiting, 90 missing: top_up of 113, lab pays"
 
 test "only staff release a sample, and only while it's on hold" {
   with_server(() => {
     (tess, ann) = held_sample()
-    expect release(ann) == 403 and release(ann, 99) == 403 and release(tess, 99) == 404
+    expect lab.release(ann, 1).status() == 403
+      and lab.release(ann, 99).status() == 403
+      and lab.release(tess, 99).status() == 404
     expect state(ann) == "on_hold, 90 missing"
-    expect release(tess) == 204
-    expect release(tess) == 409
+    expect lab.release(tess, 1).status() == 204
+    expect lab.release(tess, 1).status() == 409
     expect state(ann) == released and tess.get("/read-types/1/queue").int_at("on_hold.size") == 0
 
     run = lab.plan(tess, 1).id
-    expect release(tess) == 409
+    expect lab.release(tess, 1).status() == 409
     expect lab.load(tess, run, [(1, 113)]).status() == 204
-    expect release(tess) == 409
-    expect release(tess, lab.order(ann, 1, [("CC", 1)]).sample_ids[0]) == 409
+    expect lab.release(tess, 1).status() == 409
+    expect lab.release(tess, lab.order(ann, 1, [("CC", 1)]).sample_ids[0]).status() == 409
   })
 }
 
 test "a release lasts for one good top-up, and a canceled or failed run doesn't use it up" {
   with_server(() => {
     (tess, ann) = held_sample()
-    expect release(tess) == 204
-    expect tess.delete("/runs/{lab.plan(tess, 1).id}").status() == 204
+    expect lab.release(tess, 1).status() == 204
+    expect lab.cancel(tess, lab.plan(tess, 1).id).status() == 204
     expect state(ann) == released
-    expect tess.post("/runs/{lab.plan(tess, 1).id}/fail", "").status() == 204
+    expect lab.fail_run(tess, lab.plan(tess, 1).id).status() == 204
     expect state(ann) == released
 
     _ = sequence(tess, [10])
     expect state(ann) == "on_hold, 80 missing"
-    policy = lab.usual_policy.replace(`"max_top_ups":2`, `"max_top_ups":4`)
+    policy = usual_policy.replace(`"max_top_ups":2`, `"max_top_ups":4`)
     expect set_policy(tess, 1, policy).status() == 204
     expect state(ann) == "waiting, 80 missing: top_up of 100, lab pays"
   })
@@ -341,7 +308,7 @@ test "a release lasts for one good top-up, and a canceled or failed run doesn't 
 test "a release outlasts a lower limit, and a top-up that's only failed later" {
   with_server(() => {
     (tess, ann) = held_sample()
-    expect release(tess) == 204
+    expect lab.release(tess, 1).status() == 204
     expect set_policy(tess, 1, `{"margin_percent":25,"max_top_ups":0}`).status() == 204
     expect state(ann) == released
     run = sequence(tess, [10])
@@ -353,7 +320,7 @@ test "a release outlasts a lower limit, and a top-up that's only failed later" {
     expect lab.fail_run(tess, 2, lab.overwrite).status() == 204
     for _ in 0..2 { _ = sequence(tess, [10]) }
     expect state(ann) == "on_hold, 70 missing"
-    expect release(tess) == 204
+    expect lab.release(tess, 1).status() == 204
     expect state(ann) == "waiting, 70 missing: top_up of 88, lab pays"
   })
 }
@@ -385,7 +352,7 @@ test "a read type, an order and a sample that were stored before policies have t
     expect set_policy(tess, 1, `{"tolerance_percent":5,"max_top_ups":1}`).status() == 204
     expect tess.get("/orders/1").int_at("tolerance_percent") == 0
     expect state(tess) == "on_hold, 4 missing" and bill(tess) == 60
-    expect release(tess) == 204 and lab.plan(tess, 1).sample_ids == [1]
+    expect lab.release(tess, 1).status() == 204 and lab.plan(tess, 1).sample_ids == [1]
   })
 }
 
@@ -394,7 +361,7 @@ test "of two releases at once, one is refused, and the sample gets one more top-
   with_server(() => {
     (tess, ann) = held_sample()
     staff = [tess, technician("tom")]
-    statuses = simulate(only: [], () => tasks.map_index(2, i => release(staff[i])))
+    statuses = simulate(only: [], () => tasks.map_index(2, i => lab.release(staff[i], 1).status()))
     expect statuses.sorted() == [204, 409]
     _ = sequence(tess, [10])
     expect state(ann) == "on_hold, 80 missing"
@@ -405,7 +372,7 @@ test "a release and a stop at once leave the sample stopped" {
   with_server(() => {
     (tess, ann) = held_sample()
     statuses = simulate(only: [], () => tasks.map_index(2, i => {
-      if i == 0 { release(tess) } else { ann.post("/samples/1/stop", "").status() }
+      if i == 0 { lab.release(tess, 1).status() } else { lab.stop(ann, 1).status() }
     }))
 
     expect statuses == [204, 204] or statuses == [409, 204]
@@ -415,7 +382,7 @@ test "a release and a stop at once leave the sample stopped" {
 
 test "a plan that's made as the policy changes follows all of the old one or all of the new" {
   with_server(() => {
-    (tess, _) = ordered(["AA", "CC"])
+    (tess, _) = ann_orders(["AA", "CC"], policy: usual_policy)
     _ = sequence(tess, [60, 60])
     tom = technician("tom")
     statuses = simulate(only: [], () => tasks.map_index(2, i => {

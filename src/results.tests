@@ -30,11 +30,11 @@ test "a run that's failed later stops counting for good" {
     id = passed_order(ann, read_type, [("AA", 100)]).sample_ids[0]
     run = plan(tess, read_type).id
     expect load(tess, run, [(id, 100)]).status() == 204
-    expect ann.post("/runs/{run}/fail", "").status() == 403
+    expect lab.fail_run(ann, run).status() == 403
     expect lab.fail_run(tess, run, lab.overwrite).status() == 204
 
     expect load(tess, run, [(id, 100)]).status() == 409
-    expect tess.delete("/runs/{run}").status() == 409
+    expect lab.cancel(tess, run).status() == 409
     expect ann.get("/samples/{id}").int_at("usable_reads") == 0
     expect tess.get("/runs/{run}").int_at("samples.0.reads") == 100
     expect plan(tess, read_type).sample_ids == [id]
@@ -59,7 +59,7 @@ test "results must match the run, and overwriting them replaces them" {
       expect ann.get("/samples/{a}").int_at("usable_reads") == reads
     }
 
-    expect tess.delete("/runs/{run}").status() == 409
+    expect lab.cancel(tess, run).status() == 409
   })
 }
 
@@ -89,12 +89,12 @@ test "results that were accepted aren't lost to a cancel at the same time" {
     id = passed_order(researcher("ann"), read_type, [("AA", 100)]).sample_ids[0]
     run = plan(tess, read_type).id
     statuses = simulate(only: [], () => tasks.map_index(2, i => {
-      reply = if i == 0 { load(tess, run, [(id, 60)]) } else { tom.delete("/runs/{run}") }
+      reply = if i == 0 { load(tess, run, [(id, 60)]) } else { lab.cancel(tom, run) }
       reply.status()
     }))
 
     expect statuses == [204, 409] or statuses == [404, 204]
-    expect tess.get("/samples/{id}").json_at("next_run")
+    expect lab.next_run(tess, id)
       == if statuses[0] == 204 {
         `{"kind":"top_up","reads":40,"payer":"lab"}`
       } else {

@@ -31,7 +31,7 @@ test "a run leaves out samples that are unchecked, stopped or of another read ty
     _ = passed_order(ann, add_read_type("1x50"), [("TT", 1)])
     ids = order(ann, read_type, [("AA", 1), ("CC", 1), ("GG", 1)]).sample_ids
     expect check_in(tess, passed: [ids[1]], failed: [ids[2]]).status() == 204
-    expect ann.post("/samples/{ids[1]}/stop", "").status() == 204
+    expect lab.stop(ann, ids[1]).status() == 204
     expect plan(tess, read_type).sample_ids == [ids[2]]
     expect lab.try_plan(tess, 99).status() == 400
   })
@@ -46,8 +46,8 @@ test "a passed intake check is fixed while its sample is in a run, and canceling
     expect check_in(tess, failed: ids).status() == 409
     expect check_in(tess, passed: ids).status() == 204
 
-    expect ann.delete("/runs/{run.id}").status() == 403
-    expect tess.delete("/runs/{run.id}").status() == 204
+    expect lab.cancel(ann, run.id).status() == 403
+    expect lab.cancel(tess, run.id).status() == 204
     expect check_in(tess, failed: ids).status() == 204
     expect plan(tess, read_type).sample_ids == ids
   })

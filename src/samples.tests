@@ -4,7 +4,9 @@ import server/scenarios { TestClient }
 import server/test_db
 import ./database
 import ./main
-import ./lab { add_read_type, admin, check_in, order, researcher, technician, with_server }
+import ./lab {
+  add_read_type, admin, ann_orders, check_in, order, researcher, sequence, technician, with_server,
+}
 
 with scenarios, Keys, keys.KeyChecks = lab.fake_keys()
 
@@ -39,36 +41,24 @@ test "a sample's researcher or the lab can stop it" {
   with_server(() => {
     (tess, ann, bo) = (technician(), researcher("ann"), researcher("bo"))
     ids = order(ann, add_read_type(), [("AA", 1), ("CC", 1)]).sample_ids
-    expect bo.post("/samples/{ids[0]}/stop", "").status() == 404
+    expect lab.stop(bo, ids[0]).status() == 404
     expect bo.get("/samples/{ids[0]}").status() == 404
     for (client, id) in [(ann, ids[0]), (tess, ids[1])] {
-      expect client.post("/samples/{id}/stop", "").status() == 204
+      expect lab.stop(client, id).status() == 204
       expect ann.get("/samples/{id}").text_at("status") == "stopped"
     }
   })
 }
 
 // ## Correcting an intake check after a run
-// Ann orders 100 reads of sample 1 in order 1, at a cent a read. It's recorded as failed, and has a
-// run for each of `yields`. Returns a technician and Ann.
-fn failed_sample(yields: [Int]) -> (TestClient, TestClient) {
-  (tess, ann) = (technician(), researcher("ann"))
-  expect check_in(tess, failed: order(ann, add_read_type(), [("AA", 100)]).sample_ids).status()
-    == 204
-  for reads in yields {
-    expect lab.load(tess, lab.plan(tess, 1).id, [(1, reads)]).status() == 204
-  }
-
-  (tess, ann)
-}
-
 fn intake_and_bill(client: TestClient) -> (Text, Int) {
-  (client.get("/samples/1").text_at("intake"), client.get("/orders/1/bill").int_at("total_cents"))
+  (client.get("/samples/1").text_at("intake"), lab.bill(client))
 }
 
 test "an admin's correction takes a finished top-up off the bill" {
   with_server(() => {
-    (_, ann) = failed_sample([60, 40])
+    (tess, ann) = ann_orders(["AA"], intake: :failed)
+    for reads in [60, 40] { _ = sequence(tess, [reads]) }
     expect intake_and_bill(ann) == ("failed", 100)
     expect check_in(admin(), passed: [1]).status() == 204
     expect intake_and_bill(ann) == ("passed", 60)
@@ -81,7 +71,8 @@ test "an admin's correction takes a finished top-up off the bill" {
 
 test "a technician who tries a correction is sent to an admin, and a researcher is refused" {
   with_server(() => {
-    (tess, ann) = failed_sample([60, 40])
+    (tess, ann) = ann_orders(["AA"], intake: :failed)
+    for reads in [60, 40] { _ = sequence(tess, [reads]) }
 
     // The admin's rights mustn't stay behind on the connection that the next request gets.
     expect check_in(admin(), failed: [1]).status() == 204
@@ -95,7 +86,8 @@ test "a technician who tries a correction is sent to an admin, and a researcher 
 
 test "nobody can undo a correction, and any staff can repeat it" {
   with_server(() => {
-    (tess, ann) = failed_sample([60, 40])
+    (tess, ann) = ann_orders(["AA"], intake: :failed)
+    for reads in [60, 40] { _ = sequence(tess, [reads]) }
     expect check_in(admin(), passed: [1]).status() == 204
     for client in [admin(), tess] {
       refusal = check_in(client, failed: [1])
@@ -109,18 +101,19 @@ test "nobody can undo a correction, and any staff can repeat it" {
 
 test "an added admin's correction has the lab pay for the next top-up" {
   with_server(() => {
-    (_, ann) = failed_sample([60])
-    expect ann.get("/samples/1").json_at("next_run")
-      == `{"kind":"top_up","reads":40,"payer":"customer"}`
+    (tess, ann) = ann_orders(["AA"], intake: :failed)
+    _ = sequence(tess, [60])
+    expect lab.next_run(ann) == `{"kind":"top_up","reads":40,"payer":"customer"}`
     expect check_in(lab.add_account("ada", "admin"), passed: [1]).status() == 204
-    expect ann.get("/samples/1").json_at("next_run") == `{"kind":"top_up","reads":40,"payer":"lab"}`
+    expect lab.next_run(ann) == `{"kind":"top_up","reads":40,"payer":"lab"}`
     expect intake_and_bill(ann) == ("passed", 60)
   })
 }
 
 test "a correction leaves a planned top-up as it is, and the lab pays for it" {
   with_server(() => {
-    (tess, ann) = failed_sample([60])
+    (tess, ann) = ann_orders(["AA"], intake: :failed)
+    _ = sequence(tess, [60])
     run = lab.plan(tess, 1).id
     planned = tess.get("/runs/{run}").body
     expect check_in(admin(), passed: [1]).status() == 204
@@ -135,8 +128,9 @@ test "a correction leaves a planned top-up as it is, and the lab pays for it" {
 
 test "a stopped sample can be corrected, and stays stopped" {
   with_server(() => {
-    (_, ann) = failed_sample([60, 10])
-    expect ann.post("/samples/1/stop", "").status() == 204
+    (tess, ann) = ann_orders(["AA"], intake: :failed)
+    for reads in [60, 10] { _ = sequence(tess, [reads]) }
+    expect lab.stop(ann, 1).status() == 204
     expect intake_and_bill(ann) == ("failed", 70)
     expect check_in(admin(), passed: [1]).status() == 204
 
@@ -148,9 +142,9 @@ test "a stopped sample can be corrected, and stays stopped" {
 
 test "a correction needs an admin even if the sample's only run is planned or failed" {
   with_server(() => {
-    (tess, ann) = failed_sample([])
+    (tess, ann) = ann_orders(["AA"], intake: :failed)
     run = lab.plan(tess, 1).id
-    if each(false, true) { expect tess.post("/runs/{run}/fail", "").status() == 204 }
+    if each(false, true) { expect lab.fail_run(tess, run).status() == 204 }
     expect check_in(tess, passed: [1]).status() == 409
     expect check_in(admin(), passed: [1]).status() == 204
     expect intake_and_bill(ann) == ("passed", 0)
@@ -159,12 +153,9 @@ test "a correction needs an admin even if the sample's only run is planned or fa
 
 test "a correction isn't saved if the rest of its request is refused" {
   with_server(() => {
-    (tess, ann, read_type) = (technician(), researcher("ann"), add_read_type())
-    _ = order(ann, read_type, [("AA", 100), ("CC", 100)])
+    (tess, ann) = ann_orders(["AA", "CC"], intake: :pending)
     expect check_in(tess, passed: [2], failed: [1]).status() == 204
-    for reads in [60, 40] {
-      expect lab.load(tess, lab.plan(tess, read_type).id, [(1, reads), (2, reads)]).status() == 204
-    }
+    for reads in [60, 40] { _ = sequence(tess, [reads, reads]) }
 
     expect intake_and_bill(ann) == ("failed", 160)
     expect check_in(admin(), passed: [1], failed: [2]).status() == 409
@@ -203,7 +194,8 @@ test "a sample that was stored before corrections were allowed can be corrected"
 
 test "a correction stands if results and a stale failed check arrive at the same time" {
   with_server(() => {
-    (tess, ann) = failed_sample([60])
+    (tess, ann) = ann_orders(["AA"], intake: :failed)
+    _ = sequence(tess, [60])
     (run, ada) = (lab.plan(tess, 1).id, lab.add_account("ada", "admin"))
     statuses = simulate(only: [], () => tasks.map_index(3, i => {
       reply = match i {
@@ -222,10 +214,8 @@ test "a correction stands if results and a stale failed check arrive at the same
 
 test "a technician gains nothing from an admin's correction at the same time" {
   with_server(() => {
-    (tess, ann, read_type) = (technician(), researcher("ann"), add_read_type())
-    ids = order(ann, read_type, [("AA", 100), ("CC", 100)]).sample_ids
-    expect check_in(tess, failed: ids).status() == 204
-    _ = lab.plan(tess, read_type)
+    (tess, ann) = ann_orders(["AA", "CC"], intake: :failed)
+    ids = lab.plan(tess, 1).sample_ids
     clients = [admin(), tess]
     statuses = simulate(only: [], () => tasks.map_index(2, i => {
       check_in(clients[i], passed: [ids[i]]).status()

@@ -1,4 +1,4 @@
-// Staff correct a sample's tag. The first seven tests are the cases that the lab gave.
+// Staff correct a sample's tag.
 import keys
 import sql
 import tasks
@@ -6,26 +6,12 @@ import server/scenarios { TestClient }
 import server/test_db
 import ./database
 import ./main
-import ./lab { load, plan, technician, with_server }
+import ./lab { ann_orders, load, plan, sequence, technician, with_server }
 
 with scenarios, Keys, keys.KeyChecks = lab.fake_keys()
 
-// Ann orders 100 reads of each of these, at a cent a read, and they pass intake. They're samples 1,
-// 2 and so on of order 1. Returns a technician and Ann.
-fn ordered(tags: [Str]) -> (TestClient, TestClient) {
-  (tess, ann) = (technician(), lab.researcher("ann"))
-  _ = lab.passed_order(ann, lab.add_read_type(), tags.map(tag => (tag, 100)))
-  (tess, ann)
-}
-
 fn correct(client: TestClient, tag: Str, sample: Int = 1) -> Int {
   lab.correct_tag(client, sample, tag).status()
-}
-
-// Plans a run in which every sample gets `reads`.
-fn sequence(tess: TestClient, reads: Int) {
-  run = plan(tess, 1)
-  expect load(tess, run.id, run.sample_ids.map(id => (id, reads))).status() == 204
 }
 
 // The tags of the run or the order at `path`.
@@ -34,17 +20,19 @@ fn tags_at(client: TestClient, path: Str) -> List<Text> {
   List.filled_by(shown.int_at("samples.size"), at => shown.text_at("samples.{at}.tag"))
 }
 
-fn state(ann: TestClient) -> Text {
-  (shown, bill) = (ann.get("/samples/1"), ann.get("/orders/1/bill").int_at("total_cents"))
-  "{shown.text_at("tag")} {shown.text_at("status")}, {shown.int_at("usable_reads")} reads, {bill} cents"
+// Sample 1's tag, beside all that a correction has to leave alone.
+fn summary(client: TestClient) -> Text {
+  shown = client.get("/samples/1")
+  (tag, status) = (shown.text_at("tag"), shown.text_at("status"))
+  "{tag} {status}, {shown.int_at("usable_reads")} reads, {lab.bill(client)} cents"
 }
 
+// ## What a correction changes
 test "a tag that's corrected before intake is the one that's run" {
   with_server(() => {
-    (tess, ann) = (technician(), lab.researcher("ann"))
-    _ = lab.order(ann, lab.add_read_type(), [("ACGTACGT", 100)])
+    (tess, ann) = ann_orders(["ACGTACGT"], intake: :pending)
     expect correct(tess, "ACGTACGA") == 204
-    expect state(ann) == "ACGTACGA awaiting_intake, 0 reads, 0 cents"
+    expect summary(ann) == "ACGTACGA awaiting_intake, 0 reads, 0 cents"
     expect tags_at(ann, "/orders/1") == ["ACGTACGA"]
 
     expect lab.check_in(tess, passed: [1]).status() == 204
@@ -54,7 +42,7 @@ test "a tag that's corrected before intake is the one that's run" {
 
 test "a planned run shows a corrected tag, and is otherwise as it was" {
   with_server(() => {
-    (tess, ann) = ordered(["ACGTACGT", "GGGGTTTT"])
+    (tess, ann) = ann_orders(["ACGTACGT", "GGGGTTTT"])
     planned = tess.get("/runs/{plan(tess, 1).id}")
     for at in 0..2 { expect planned.int_at("samples.{at}.planned_reads") == 100 }
     expect correct(tess, "ACGTACGA+TTGGCCAA") == 204
@@ -62,32 +50,32 @@ test "a planned run shows a corrected tag, and is otherwise as it was" {
     expect tess.get("/runs/1").body == planned.body.replace("ACGTACGT", "ACGTACGA+TTGGCCAA")
 
     expect load(tess, 1, [(1, 100), (2, 100)]).status() == 204
-    expect state(ann) == "ACGTACGA+TTGGCCAA complete, 100 reads, 200 cents"
+    expect summary(ann) == "ACGTACGA+TTGGCCAA complete, 100 reads, 200 cents"
     expect ann.get("/samples/2").text_at("status") == "complete"
   })
 }
 
 test "a good run keeps the old tag, and the lab's top-up has the new one" {
   with_server(() => {
-    (tess, ann) = ordered(["ACGTACGT"])
-    sequence(tess, 60)
+    (tess, ann) = ann_orders(["ACGTACGT"])
+    _ = sequence(tess, [60])
     expect correct(tess, "ACGTACGA") == 204
-    expect state(ann) == "ACGTACGA waiting, 60 reads, 60 cents"
-    expect ann.get("/samples/1").json_at("next_run") == `{"kind":"top_up","reads":40,"payer":"lab"}`
+    expect summary(ann) == "ACGTACGA waiting, 60 reads, 60 cents"
+    expect lab.next_run(ann) == `{"kind":"top_up","reads":40,"payer":"lab"}`
 
-    sequence(tess, 40)
+    _ = sequence(tess, [40])
     expect tags_at(tess, "/runs/1") == ["ACGTACGT"] and tags_at(tess, "/runs/2") == ["ACGTACGA"]
-    expect state(ann) == "ACGTACGA complete, 100 reads, 60 cents"
+    expect summary(ann) == "ACGTACGA complete, 100 reads, 60 cents"
   })
 }
 
 test "a run keeps its tag when its results are loaded again, or it's failed later" {
   with_server(() => {
-    (tess, ann) = ordered(["ACGTACGT"])
-    sequence(tess, 0)
+    (tess, ann) = ann_orders(["ACGTACGT"])
+    _ = sequence(tess, [0])
     expect correct(tess, "TGCATGCA") == 204
     expect load(tess, 1, [(1, 100)], lab.overwrite).status() == 204
-    expect state(ann) == "TGCATGCA complete, 100 reads, 100 cents"
+    expect summary(ann) == "TGCATGCA complete, 100 reads, 100 cents"
     expect tags_at(tess, "/runs/1") == ["ACGTACGT"]
 
     expect lab.fail_run(tess, 1, lab.overwrite).status() == 204
@@ -97,14 +85,13 @@ test "a run keeps its tag when its results are loaded again, or it's failed late
 
 test "a failed run keeps the tag that it had when it failed" {
   with_server(() => {
-    (tess, ann) = ordered(["ACGTACGT"])
+    (tess, ann) = ann_orders(["ACGTACGT"])
     _ = plan(tess, 1)
     expect correct(tess, "CCCCAAAA") == 204
-    expect tess.post("/runs/1/fail", "").status() == 204
+    expect lab.fail_run(tess, 1).status() == 204
     expect correct(tess, "CCCCAAAT") == 204
-    expect state(ann) == "CCCCAAAT waiting, 0 reads, 0 cents"
-    expect ann.get("/samples/1").json_at("next_run")
-      == `{"kind":"initial","reads":100,"payer":"customer"}`
+    expect summary(ann) == "CCCCAAAT waiting, 0 reads, 0 cents"
+    expect lab.next_run(ann) == `{"kind":"initial","reads":100,"payer":"customer"}`
 
     _ = plan(tess, 1)
     expect tags_at(tess, "/runs/1") == ["CCCCAAAA"] and tags_at(tess, "/runs/2") == ["CCCCAAAT"]
@@ -113,22 +100,22 @@ test "a failed run keeps the tag that it had when it failed" {
 
 test "a corrected tag neither releases a sample nor undoes its stop" {
   with_server(() => {
-    (tess, ann) = ordered(["ACGTACGT"])
+    (tess, ann) = ann_orders(["ACGTACGT"])
     expect lab.set_policy(tess, 1, `{"max_top_ups":0}`).status() == 204
-    sequence(tess, 10)
-    expect state(ann) == "ACGTACGT on_hold, 10 reads, 10 cents"
+    _ = sequence(tess, [10])
+    expect summary(ann) == "ACGTACGT on_hold, 10 reads, 10 cents"
     expect correct(tess, "ACGTACGA") == 204
-    expect state(ann) == "ACGTACGA on_hold, 10 reads, 10 cents"
+    expect summary(ann) == "ACGTACGA on_hold, 10 reads, 10 cents"
 
-    expect ann.post("/samples/1/stop", "").status() == 204
+    expect lab.stop(ann, 1).status() == 204
     expect correct(tess, "ACGTACGC") == 204
-    expect state(ann) == "ACGTACGC stopped, 10 reads, 10 cents"
+    expect summary(ann) == "ACGTACGC stopped, 10 reads, 10 cents"
   })
 }
 
 test "a bad tag, an unknown sample, a researcher and the same tag all change nothing" {
   with_server(() => {
-    (tess, ann) = ordered(["ACGTACGT"])
+    (tess, ann) = ann_orders(["ACGTACGT"])
     for tag in ["acgtacga", "ACGT+", "", "A".repeat(33)] { expect correct(tess, tag) == 400 }
     for body in [`{}`, `{"tag":null}`, `{"tag":"ACGTACGA","reads_ordered":5}`] {
       expect tess.put("/samples/1/tag", body).status() == 400
@@ -137,7 +124,7 @@ test "a bad tag, an unknown sample, a researcher and the same tag all change not
     expect correct(tess, "ACGTACGA", sample: 99) == 404
     expect correct(ann, "ACGTACGA") == 403
     expect correct(tess, "ACGTACGT") == 204
-    expect state(ann) == "ACGTACGT waiting, 0 reads, 0 cents"
+    expect summary(ann) == "ACGTACGT waiting, 0 reads, 0 cents"
   })
 }
 
@@ -168,7 +155,7 @@ test "runs that were stored before tags could be corrected keep theirs, unless t
     admin = lab.admin()
     expect correct(admin, "CC") == 204
     expect [1, 2, 3].flat_map(run => tags_at(admin, "/runs/{run}")) == ["AA", "AA", "CC"]
-    expect state(admin) == "CC planned, 60 reads, 60 cents"
+    expect summary(admin) == "CC planned, 60 reads, 60 cents"
   })
 }
 
@@ -176,15 +163,15 @@ test "runs that were stored before tags could be corrected keep theirs, unless t
 test "a tag that clashes in the sample's planned run is refused until that's canceled" {
   tag = each("GGTT+CA", "GGTT", "G", "GGTTA+C", "GG+CAT")
   with_server(() => {
-    (tess, ann) = ordered(["ACGT", "GGTT+CA"])
+    (tess, ann) = ann_orders(["ACGT", "GGTT+CA"])
     planned = tess.get("/runs/{plan(tess, 1).id}").body
     refusal = lab.correct_tag(tess, 1, tag)
     expect refusal.status() == 409 and refusal.text_at("code") == "tag_clash"
     expect refusal.contains("sample 2")
-    expect tess.get("/runs/1").body == planned and state(ann) == "ACGT planned, 0 reads, 0 cents"
+    expect tess.get("/runs/1").body == planned and summary(ann) == "ACGT planned, 0 reads, 0 cents"
 
     // It's still first in the queue, so it's the other sample that waits.
-    expect tess.delete("/runs/1").status() == 204
+    expect lab.cancel(tess, 1).status() == 204
     expect correct(tess, tag) == 204
     expect plan(tess, 1).sample_ids == [1] and plan(tess, 1).sample_ids == [2]
   })
@@ -192,23 +179,23 @@ test "a tag that clashes in the sample's planned run is refused until that's can
 
 test "a clash is refused in a planned run whose samples are now complete or stopped" {
   with_server(() => {
-    (tess, ann) = ordered(["AA"])
+    (tess, ann) = ann_orders(["AA"])
     _ = lab.passed_order(lab.researcher("bo"), 1, [("CC", 100)])
-    sequence(tess, 60)
+    _ = sequence(tess, [60, 60])
     expect plan(tess, 1).sample_ids == [1, 2]
     expect load(tess, 1, [(1, 100), (2, 60)], lab.overwrite).status() == 204
-    expect tess.post("/samples/2/stop", "").status() == 204
+    expect lab.stop(tess, 2).status() == 204
 
     expect correct(tess, "CC") == 409 and correct(tess, "A", sample: 2) == 409
     expect correct(tess, "GG") == 204
-    expect state(ann) == "GG complete, 100 reads, 100 cents"
+    expect summary(ann) == "GG complete, 100 reads, 100 cents"
     expect tags_at(tess, "/runs/2") == ["GG", "CC"]
   })
 }
 
 test "a new tag may clash with the old one, or with any sample outside its planned run" {
   with_server(() => {
-    (tess, _) = ordered(["AA", "CC", "GG", "TT"])
+    (tess, _) = ann_orders(["AA", "CC", "GG", "TT"])
     expect load(tess, plan(tess, 1, 200).id, [(1, 0), (2, 100)]).status() == 204
     expect plan(tess, 1, 100).sample_ids == [1] and plan(tess, 1, 100).sample_ids == [3]
     for tag in ["AAT", "CC", "GG", "TT"] {
@@ -220,7 +207,7 @@ test "a new tag may clash with the old one, or with any sample outside its plann
 
 test "two tags in a plan can be swapped by way of a spare one" {
   with_server(() => {
-    (tess, _) = ordered(["AA", "CC"])
+    (tess, _) = ann_orders(["AA", "CC"])
     _ = plan(tess, 1)
     for (sample, tag) in [(1, "TT"), (2, "AA"), (1, "CC")] {
       expect correct(tess, tag, sample) == 204
@@ -234,7 +221,7 @@ test "two tags in a plan can be swapped by way of a spare one" {
 test "of two corrections at once that would clash in a plan, one is refused" {
   wanted: List<Text> = ["GG", each("GG", "GGT")]
   with_server(() => {
-    (tess, ann) = ordered(["AA", "CC"])
+    (tess, ann) = ann_orders(["AA", "CC"])
     _ = plan(tess, 1)
     staff = [tess, technician("tom")]
     replies = simulate(only: [], () => tasks.map_index(2, i => {
@@ -251,7 +238,7 @@ test "of two corrections at once that would clash in a plan, one is refused" {
 test "a plan that's made as a tag is corrected has neither a stale tag nor a clash" {
   tag = each("CC", "CCT")
   with_server(() => {
-    (tess, ann) = ordered(["AA", "CC"])
+    (tess, ann) = ann_orders(["AA", "CC"])
     tom = technician("tom")
     statuses = simulate(only: [], () => tasks.map_index(2, i => {
       if i == 0 { correct(tess, tag) } else { lab.try_plan(tom, 1).status() }
@@ -271,12 +258,12 @@ test "a plan that's made as a tag is corrected has neither a stale tag nor a cla
 test "a run that finishes as a tag is corrected goes on showing what it first showed" {
   has_failed = each(false, true)
   with_server(() => {
-    (tess, ann) = ordered(["AA"])
+    (tess, ann) = ann_orders(["AA"])
     (run, tom) = (plan(tess, 1).id, technician("tom"))
     shown = simulate(only: [], () => tasks.map_index(2, i => {
       reply = match i {
         0 => lab.correct_tag(tess, 1, "CC")
-        _ if has_failed => tom.post("/runs/{run}/fail", "")
+        _ if has_failed => lab.fail_run(tom, run)
         else => load(tom, run, [(1, 60)])
       }
 
@@ -286,13 +273,13 @@ test "a run that finishes as a tag is corrected goes on showing what it first sh
 
     expect tags_at(tom, "/runs/{run}") == shown[1] and shown[0] == shown[1]
     reads = if has_failed { 0 } else { 60 }
-    expect state(ann) == "CC waiting, {reads} reads, {reads} cents"
+    expect summary(ann) == "CC waiting, {reads} reads, {reads} cents"
   })
 }
 
 test "a sample and its planned run are corrected together or not at all, whatever fails" {
   with_server(() => {
-    (tess, _) = ordered(["AA"])
+    (tess, _) = ann_orders(["AA"])
     _ = plan(tess, 1)
     reply = simulate(() => lab.correct_tag(tess, 1, "CC"))
     corrected = lab.count("""
