@@ -1,51 +1,54 @@
+// Staff load a run's results or fail it, and may overwrite what they loaded.
 import keys
 import tasks
-import server/scenarios { kill, start }
-import ./lab { add_read_type, load, passed_order, plan, researcher, technician, with_server }
+import server/db { Schema }
+import server/scenarios { Reply, kill, start }
+import server/test_db
+import ./database
+import ./lab { ann_orders, bill, load, next_run, overwrite, plan, technician, with_server }
+import ./main
 
 with scenarios, Keys, keys.KeyChecks = lab.fake_keys()
 
+// ## Loading results
 test "a short sample is topped up in the next run, and one with too many reads isn't" {
   with_server(() => {
-    (tess, ann, read_type) = (technician(), researcher("ann"), add_read_type())
-    placed = passed_order(ann, read_type, [("AA", 100), ("CC", 100)])
-    (short, long) = (placed.sample_ids[0], placed.sample_ids[1])
-    expect load(tess, plan(tess, read_type).id, [(long, 130), (short, 60)]).status() == 204
+    (tess, ann) = ann_orders(["AA", "CC"])
+    (short, long) = (1, 2)
+    expect load(tess, plan(tess, 1).id, [(long, 130), (short, 60)]).status() == 204
     kill()
     start([])
 
-    top_up = plan(tess, read_type)
+    top_up = plan(tess, 1)
     expect top_up.sample_ids == [short]
     shown = tess.get("/runs/{top_up.id}")
     expect shown.text_at("samples.0.kind") == "top_up"
     expect shown.int_at("samples.0.planned_reads") == 40
     expect load(tess, top_up.id, [(short, 40)]).status() == 204
-    expect ann.get("/orders/{placed.id}").json_at("is_complete") == "true"
+    expect ann.get("/orders/1").json_at("is_complete") == "true"
   })
 }
 
 test "a run that's failed later stops counting for good" {
   with_server(() => {
-    (tess, ann, read_type) = (technician(), researcher("ann"), add_read_type())
-    id = passed_order(ann, read_type, [("AA", 100)]).sample_ids[0]
-    run = plan(tess, read_type).id
-    expect load(tess, run, [(id, 100)]).status() == 204
+    (tess, ann) = ann_orders(["AA"])
+    run = plan(tess, 1).id
+    expect load(tess, run, [(1, 100)]).status() == 204
     expect lab.fail_run(ann, run).status() == 403
-    expect lab.fail_run(tess, run, lab.overwrite).status() == 204
+    expect lab.fail_run(tess, run, overwrite).status() == 204
 
-    expect load(tess, run, [(id, 100)]).status() == 409
+    expect load(tess, run, [(1, 100)]).status() == 409
     expect lab.cancel(tess, run).status() == 409
-    expect ann.get("/samples/{id}").int_at("usable_reads") == 0
+    expect ann.get("/samples/1").int_at("usable_reads") == 0
     expect tess.get("/runs/{run}").int_at("samples.0.reads") == 100
-    expect plan(tess, read_type).sample_ids == [id]
+    expect plan(tess, 1).sample_ids == [1]
   })
 }
 
 test "results must match the run, and overwriting them replaces them" {
   with_server(() => {
-    (tess, ann, read_type) = (technician(), researcher("ann"), add_read_type())
-    ids = passed_order(ann, read_type, [("AA", 100), ("CC", 100)]).sample_ids
-    (a, b, run) = (ids[0], ids[1], plan(tess, read_type).id)
+    (tess, ann) = ann_orders(["AA", "CC"])
+    (a, b, run) = (1, 2, plan(tess, 1).id)
     expect load(tess, run, [(a, 1)]).status() == 400
     expect load(tess, run, [(a, 1), (a, 1)]).status() == 400
     expect load(tess, run, [(a, 1), (b, 1), (99, 1)]).status() == 400
@@ -55,7 +58,7 @@ test "results must match the run, and overwriting them replaces them" {
     expect tess.get("/runs/{run}").text_at("state") == "planned"
 
     for reads in [70, 70, 7] {
-      expect load(tess, run, [(a, reads), (b, 0)], lab.overwrite).status() == 204
+      expect load(tess, run, [(a, reads), (b, 0)], overwrite).status() == 204
       expect ann.get("/samples/{a}").int_at("usable_reads") == reads
     }
 
@@ -63,38 +66,157 @@ test "results must match the run, and overwriting them replaces them" {
   })
 }
 
+// ## Overwriting a good run
+// Its reads never change or stop counting, unless the request says to overwrite them.
+fn expect_kept(reply: Reply) {
+  expect reply.status() == 409
+  expect reply.text_at("code") == "run_has_results" and reply.contains("?overwrite=true")
+}
+
+test "a top-up's results that are sent to the first run are refused" {
+  with_server(() => {
+    (tess, ann) = ann_orders(["AA"])
+    _ = plan(tess, 1)
+    expect load(tess, 1, [(1, 10)]).status() == 204
+    expect tess.get("/runs/{plan(tess, 1).id}").int_at("samples.0.planned_reads") == 90
+
+    expect_kept(load(tess, 1, [(1, 100)]))
+    expect_kept(load(lab.admin(), 1, [(1, 100)]))
+    expect_kept(load(tess, 1, [(1, 100)], "?overwrite=false"))
+    expect tess.get("/runs/1").int_at("samples.0.reads") == 10
+    expect ann.get("/samples/1").text_at("status") == "planned" and bill(tess) == 10
+
+    expect load(tess, 2, [(1, 100)]).status() == 204
+    expect ann.get("/samples/1").text_at("status") == "complete" and bill(tess) == 10
+  })
+}
+
+test "a good run takes the same results again, and others only if told to overwrite" {
+  with_server(() => {
+    (tess, _) = ann_orders(["AA", "CC"])
+    _ = plan(tess, 1)
+    expect load(tess, 1, [(1, 60), (2, 100)]).status() == 204
+    expect load(tess, 1, [(2, 100), (1, 60)]).status() == 204 and bill(tess) == 160
+    expect_kept(load(tess, 1, [(1, 100), (2, 60)]))
+    expect bill(tess) == 160
+    expect load(tess, 1, [(1, 70)]).text_at("code") == "bad_samples" and bill(tess) == 160
+    for value in ["maybe", "", "1", "on", "yes", "TRUE", "false&overwrite=true"] {
+      expect load(tess, 1, [(1, 70), (2, 100)], "?overwrite={value}").status() == 400
+      expect lab.fail_run(tess, 1, "?overwrite={value}").status() == 400 and bill(tess) == 160
+    }
+
+    expect load(tess, 1, [(1, 70), (2, 100)], overwrite).status() == 204 and bill(tess) == 170
+    expect next_run(tess) == `{"kind":"top_up","reads":30,"payer":"lab"}`
+
+    // That was for one request only.
+    expect_kept(load(tess, 1, [(1, 60), (2, 100)]))
+  })
+}
+
+test "a good run is only failed if told to overwrite" {
+  with_server(() => {
+    (tess, ann) = ann_orders(["AA"])
+    _ = plan(tess, 1)
+    expect load(tess, 1, [(1, 100)]).status() == 204
+    expect_kept(lab.fail_run(tess, 1))
+    expect_kept(lab.fail_run(lab.admin(), 1, "?overwrite=false"))
+    expect tess.get("/runs/1").text_at("state") == "good" and bill(tess) == 100
+
+    expect load(ann, 1, [(1, 0)], overwrite).status() == 403
+    expect lab.fail_run(ann, 1, overwrite).status() == 403
+    expect lab.fail_run(tess, 99).status() == 404
+      and lab.fail_run(tess, 99, overwrite).status() == 404
+    expect lab.fail_run(tess, 1, overwrite).status() == 204 and bill(tess) == 0
+    expect next_run(tess) == `{"kind":"initial","reads":100,"payer":"customer"}`
+
+    expect lab.fail_run(tess, 1).status() == 204
+    refusal = load(tess, 1, [(1, each(100, 7))], each("", overwrite))
+    expect refusal.status() == 409 and refusal.contains("That run has failed")
+  })
+}
+
+test "a planned run needs no overwrite, and one that gave no reads is kept like any other" {
+  with_server(() => {
+    (tess, _) = ann_orders(["AA"])
+    _ = plan(tess, 1)
+    expect lab.fail_run(tess, 1).status() == 204
+    expect load(tess, plan(tess, 1).id, [(1, 0)], overwrite).status() == 204
+    expect_kept(load(tess, 2, [(1, 100)]))
+    expect_kept(lab.fail_run(tess, 2))
+    expect next_run(tess) == `{"kind":"top_up","reads":100,"payer":"lab"}`
+  })
+}
+
+test "a good run that an earlier release stored is kept too" {
+  old_rows: List<Sql> = [
+    "insert into read_type (name, cents_per_million) values ('2x150', 1000000)",
+    """
+      insert into orders (researcher_id, name, read_type_id, cents_per_million)
+      values (1, 'old', 1, 1000000)
+      """,
+    """
+      insert into sample (order_id, name, tag, reads_ordered, intake)
+      values (1, 'old', 'AA', 100, 'passed')
+      """,
+    "insert into run (read_type_id, capacity, state) values (1, 100, 'good')",
+    """
+      insert into placement (run_id, run_state, sample_id, tag, kind, planned_reads, reads)
+      values (1, 'good', 1, 'AA', 'initial', 100, 60)
+      """,
+  ]
+
+  // The first 30 steps end with the dropping of a_sample_keeps_its_terms.
+  test_db.run(main.main, database.Migrations.steps[..30], inserts: old_rows, () => {
+    admin = lab.admin()
+    expect_kept(load(admin, 1, [(1, 70)]))
+    expect_kept(lab.fail_run(admin, 1))
+    expect load(admin, 1, [(1, 60)]).status() == 204 and bill(admin) == 60
+    expect load(admin, 1, [(1, 70)], overwrite).status() == 204 and bill(admin) == 70
+  })
+}
+
+// ## Callers who act at once, and faults
+test "of two sets of results and a failing that arrive at once, just one is taken" {
+  with_server(() => {
+    (tess, _) = ann_orders(["AA"])
+    _ = plan(tess, 1)
+    staff = [tess, technician("tom"), technician("tia")]
+    statuses = simulate(only: [], () => tasks.map_index(3, i => {
+      reply = if i == 0 { lab.fail_run(staff[i], 1) } else { load(staff[i], 1, [(1, 10 * i)]) }
+      reply.status()
+    }))
+
+    expect statuses.sorted() == [204, 409, 409]
+    expect statuses.find(204).map(i => 10 * i) == bill(tess)
+  })
+}
+
 test "a run that's failed while its results are being loaded ends up failed" {
   with_server(() => {
-    (tess, tom, read_type) = (technician(), technician("tom"), add_read_type())
-    id = passed_order(researcher("ann"), read_type, [("AA", 100)]).sample_ids[0]
-    run = plan(tess, read_type).id
+    (tess, _) = ann_orders(["AA"])
+    (run, tom) = (plan(tess, 1).id, technician("tom"))
     statuses = simulate(only: [], () => tasks.map_index(2, i => {
-      reply = if i == 0 {
-        load(tess, run, [(id, 100)])
-      } else {
-        lab.fail_run(tom, run, lab.overwrite)
-      }
+      reply = if i == 0 { load(tess, run, [(1, 100)]) } else { lab.fail_run(tom, run, overwrite) }
 
       reply.status()
     }))
 
     expect statuses == [204, 204] or statuses == [409, 204]
-    expect tess.get("/samples/{id}").int_at("usable_reads") == 0
+    expect tess.get("/samples/1").int_at("usable_reads") == 0
   })
 }
 
 test "results that were accepted aren't lost to a cancel at the same time" {
   with_server(() => {
-    (tess, tom, read_type) = (technician(), technician("tom"), add_read_type())
-    id = passed_order(researcher("ann"), read_type, [("AA", 100)]).sample_ids[0]
-    run = plan(tess, read_type).id
+    (tess, _) = ann_orders(["AA"])
+    (run, tom) = (plan(tess, 1).id, technician("tom"))
     statuses = simulate(only: [], () => tasks.map_index(2, i => {
-      reply = if i == 0 { load(tess, run, [(id, 60)]) } else { lab.cancel(tom, run) }
+      reply = if i == 0 { load(tess, run, [(1, 60)]) } else { lab.cancel(tom, run) }
       reply.status()
     }))
 
     expect statuses == [204, 409] or statuses == [404, 204]
-    expect lab.next_run(tess, id)
+    expect next_run(tess)
       == if statuses[0] == 204 {
         `{"kind":"top_up","reads":40,"payer":"lab"}`
       } else {
@@ -105,23 +227,14 @@ test "results that were accepted aren't lost to a cancel at the same time" {
 
 test "a plan that's made as results arrive sees all of them or none" {
   with_server(() => {
-    (tess, tom, read_type) = (technician(), technician("tom"), add_read_type())
-    ids = passed_order(researcher("ann"), read_type, [("AA", 100), ("CC", 100)]).sample_ids
-    run = plan(tess, read_type).id
+    (tess, _) = ann_orders(["AA", "CC"])
+    (run, tom) = (plan(tess, 1).id, technician("tom"))
     replies = simulate(only: [], () => tasks.map_index(2, i => {
-      if i == 0 {
-        load(tess, run, [(ids[0], 60), (ids[1], 100)])
-      } else {
-        lab.try_plan(tom, read_type)
-      }
+      if i == 0 { load(tess, run, [(1, 60), (2, 100)]) } else { lab.try_plan(tom, 1) }
     }))
 
     expect replies[0].status() == 204
-    second = if replies[1].status() == 409 {
-      plan(tom, read_type).id
-    } else {
-      replies[1].int_at("id")
-    }
+    second = if replies[1].status() == 409 { plan(tom, 1).id } else { replies[1].int_at("id") }
 
     shown = tom.get("/runs/{second}")
     expect shown.int_at("samples.size") == 1 and shown.int_at("samples.0.planned_reads") == 40
@@ -130,10 +243,9 @@ test "a plan that's made as results arrive sees all of them or none" {
 
 test "results are saved whole or not at all, whatever fails" {
   with_server(() => {
-    (tess, read_type) = (technician(), add_read_type())
-    ids = passed_order(researcher("ann"), read_type, [("AA", 100), ("CC", 100)]).sample_ids
-    run = plan(tess, read_type).id
-    reply = simulate(() => load(tess, run, [(ids[0], 60), (ids[1], 70)]))
+    (tess, _) = ann_orders(["AA", "CC"])
+    run = plan(tess, 1).id
+    reply = simulate(() => load(tess, run, [(1, 60), (2, 70)]))
 
     // A good run without its reads would have both samples topped up in full, at the lab's cost.
     saved = lab.count("select count(*) from placement where run_state = 'good' and reads > 0")

@@ -1,133 +1,0 @@
-// A good run's reads never change or stop counting, unless the request says to overwrite them.
-import keys
-import sql
-import tasks
-import server/db { Schema }
-import server/scenarios { Reply, TestClient }
-import server/test_db
-import ./database
-import ./lab { ann_orders, bill, fail_run, load, next_run, overwrite, plan, with_server }
-import ./main
-
-with scenarios, Keys, keys.KeyChecks = lab.fake_keys()
-
-fn expect_kept(reply: Reply) {
-  expect reply.status() == 409
-  expect reply.text_at("code") == "run_has_results" and reply.contains("?overwrite=true")
-}
-
-test "a top-up's results that are sent to the first run are refused" {
-  with_server(() => {
-    (tess, ann) = ann_orders(["AA"])
-    _ = plan(tess, 1)
-    expect load(tess, 1, [(1, 10)]).status() == 204
-    expect tess.get("/runs/{plan(tess, 1).id}").int_at("samples.0.planned_reads") == 90
-
-    expect_kept(load(tess, 1, [(1, 100)]))
-    expect_kept(load(lab.admin(), 1, [(1, 100)]))
-    expect_kept(load(tess, 1, [(1, 100)], "?overwrite=false"))
-    expect tess.get("/runs/1").int_at("samples.0.reads") == 10
-    expect ann.get("/samples/1").text_at("status") == "planned" and bill(tess) == 10
-
-    expect load(tess, 2, [(1, 100)]).status() == 204
-    expect ann.get("/samples/1").text_at("status") == "complete" and bill(tess) == 10
-  })
-}
-
-test "a good run takes the same results again, and others only if told to overwrite" {
-  with_server(() => {
-    (tess, _) = ann_orders(["AA", "CC"])
-    _ = plan(tess, 1)
-    expect load(tess, 1, [(1, 60), (2, 100)]).status() == 204
-    expect load(tess, 1, [(2, 100), (1, 60)]).status() == 204 and bill(tess) == 160
-    expect_kept(load(tess, 1, [(1, 100), (2, 60)]))
-    expect bill(tess) == 160
-    expect load(tess, 1, [(1, 70)]).text_at("code") == "bad_samples" and bill(tess) == 160
-    for value in ["maybe", "", "1", "on", "yes", "TRUE", "false&overwrite=true"] {
-      expect load(tess, 1, [(1, 70), (2, 100)], "?overwrite={value}").status() == 400
-      expect fail_run(tess, 1, "?overwrite={value}").status() == 400 and bill(tess) == 160
-    }
-
-    expect load(tess, 1, [(1, 70), (2, 100)], overwrite).status() == 204 and bill(tess) == 170
-    expect next_run(tess) == `{"kind":"top_up","reads":30,"payer":"lab"}`
-
-    // That was for one request only.
-    expect_kept(load(tess, 1, [(1, 60), (2, 100)]))
-  })
-}
-
-test "a good run is only failed if told to overwrite" {
-  with_server(() => {
-    (tess, ann) = ann_orders(["AA"])
-    _ = plan(tess, 1)
-    expect load(tess, 1, [(1, 100)]).status() == 204
-    expect_kept(fail_run(tess, 1))
-    expect_kept(fail_run(lab.admin(), 1, "?overwrite=false"))
-    expect tess.get("/runs/1").text_at("state") == "good" and bill(tess) == 100
-
-    expect load(ann, 1, [(1, 0)], overwrite).status() == 403
-    expect fail_run(ann, 1, overwrite).status() == 403
-    expect fail_run(tess, 99).status() == 404 and fail_run(tess, 99, overwrite).status() == 404
-    expect fail_run(tess, 1, overwrite).status() == 204 and bill(tess) == 0
-    expect next_run(tess) == `{"kind":"initial","reads":100,"payer":"customer"}`
-
-    expect fail_run(tess, 1).status() == 204
-    refusal = load(tess, 1, [(1, each(100, 7))], each("", overwrite))
-    expect refusal.status() == 409 and refusal.contains("That run has failed")
-  })
-}
-
-test "a planned run needs no overwrite, and one that gave no reads is kept like any other" {
-  with_server(() => {
-    (tess, _) = ann_orders(["AA"])
-    _ = plan(tess, 1)
-    expect fail_run(tess, 1).status() == 204
-    expect load(tess, plan(tess, 1).id, [(1, 0)], overwrite).status() == 204
-    expect_kept(load(tess, 2, [(1, 100)]))
-    expect_kept(fail_run(tess, 2))
-    expect next_run(tess) == `{"kind":"top_up","reads":100,"payer":"lab"}`
-  })
-}
-
-test "of two sets of results and a failing that arrive at once, just one is taken" {
-  with_server(() => {
-    (tess, _) = ann_orders(["AA"])
-    _ = plan(tess, 1)
-    staff = [tess, lab.technician("tom"), lab.technician("tia")]
-    statuses = simulate(only: [], () => tasks.map_index(3, i => {
-      reply = if i == 0 { fail_run(staff[i], 1) } else { load(staff[i], 1, [(1, 10 * i)]) }
-      reply.status()
-    }))
-
-    expect statuses.sorted() == [204, 409, 409]
-    expect statuses.find(204).map(i => 10 * i) == bill(tess)
-  })
-}
-
-test "a good run that an earlier release stored is kept too" {
-  old_rows: List<Sql> = [
-    "insert into read_type (name, cents_per_million) values ('2x150', 1000000)",
-    """
-      insert into orders (researcher_id, name, read_type_id, cents_per_million)
-      values (1, 'old', 1, 1000000)
-      """,
-    """
-      insert into sample (order_id, name, tag, reads_ordered, intake)
-      values (1, 'old', 'AA', 100, 'passed')
-      """,
-    "insert into run (read_type_id, capacity, state) values (1, 100, 'good')",
-    """
-      insert into placement (run_id, run_state, sample_id, tag, kind, planned_reads, reads)
-      values (1, 'good', 1, 'AA', 'initial', 100, 60)
-      """,
-  ]
-
-  // The first 30 steps end with the dropping of a_sample_keeps_its_terms.
-  test_db.run(main.main, database.Migrations.steps[..30], inserts: old_rows, () => {
-    admin = lab.admin()
-    expect_kept(load(admin, 1, [(1, 70)]))
-    expect_kept(fail_run(admin, 1))
-    expect load(admin, 1, [(1, 60)]).status() == 204 and bill(admin) == 60
-    expect load(admin, 1, [(1, 70)], overwrite).status() == 204 and bill(admin) == 70
-  })
-}
