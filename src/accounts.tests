@@ -1,5 +1,8 @@
 import keys
-import server/scenarios { anonymous }
+import server/scenarios { anonymous, run_command }
+import server/test_db
+import ./database
+import ./main
 import ./lab { admin, researcher, technician, with_server }
 
 with scenarios, Keys, keys.KeyChecks = lab.fake_keys()
@@ -41,5 +44,14 @@ test "whichever account is given tokens, each account has just one that works" {
 
       for holder in holders { expect holder.get("/read-types").status() == 200 }
     }
+  })
+}
+
+test "the server doesn't start if ADMIN_TOKEN is unset, or short enough to guess" {
+  Keys.known.retain((name, _) => name != "ADMIN_TOKEN")
+  if each(false, true) { Keys.put("ADMIN_TOKEN", "x".repeat(15)) }
+  test_db.run(main.main, database.Migrations.steps, autostart: false, () => {
+    ended = run_command("")
+    expect ended.exit_code == 2 and ended.stderr.contains("ADMIN_TOKEN")
   })
 }

@@ -1,3 +1,4 @@
+import json
 import keys
 import server/scenarios
 import ./lab {
@@ -45,5 +46,28 @@ test "a comparison is of two or more of a researcher's own samples" {
     expect bo.get(path).status() == 404 and bo.delete(path).status() == 404
     expect tess.get(path).status() == 200 and tess.delete(path).status() == 404
     expect ann.delete(path).status() == 204 and ann.get(path).status() == 404
+  })
+}
+
+test "staff can't compare a researcher's samples" {
+  with_server(() => {
+    (tess, _) = lab.ann_orders(["AA", "CC"])
+    refusal = compare(tess, [1, 2])
+    expect refusal.status() == 400 and refusal.text_at("code") == "bad_samples"
+  })
+}
+
+test "comparisons are listed 20 to a page, oldest first, with their samples in order" {
+  with_server(() => {
+    (_, ann) = lab.ann_orders(["AA", "CC"])
+    ids = List.filled_by(21, _ => compare(ann, [2, 1]).int_at("id"))
+    first = ann.get(each("/comparisons?limit=20", "/comparisons"))
+    expect first.int_at("items.size") == 20
+    for at in 0..20 { expect first.int_at("items.{at}.id") == ids[at] }
+
+    last = ann.get("/comparisons?limit=20&after={first.text_at("next")}")
+    expect last.int_at("items.size") == 1 and last.int_at("items.0.id") == ids[20]
+    expect last.json_at("items.0.sample_ids") == "[1,2]"
+    expect json.parse(last.body).at("next").opt_text() is none
   })
 }

@@ -53,6 +53,16 @@ test "a list applies its own filter, however that's spelled, and pages it" {
   })
 }
 
+test "a list refuses a limit that's out of its range, and names it" {
+  with_server(() => {
+    ann = lab.researcher("ann")
+    for target in ["/comparisons?limit=21", "/samples?limit=101", "/samples?limit=0"] {
+      refusal = ann.get(target)
+      expect refusal.status() == 400 and refusal.text_at("field") == "limit"
+    }
+  })
+}
+
 table Listing | path: Str      | filter: Str? {
   read_types  | "/read-types"  | none
   orders      | "/orders"      | none

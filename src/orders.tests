@@ -1,6 +1,9 @@
 import keys
 import server/scenarios
-import ./lab { add_read_type, check_in, load, order, plan, researcher, technician, with_server }
+import ./lab {
+  add_read_type, ann_orders, check_in, load, order, plan, researcher, sequence, state, technician,
+  with_server,
+}
 
 with scenarios, Keys, keys.KeyChecks = lab.fake_keys()
 
@@ -49,6 +52,31 @@ test "a bad order is refused whole" {
   })
 }
 
+test "an order's name, and a sample's, has 1 to 100 characters" {
+  with_server(() => {
+    (ann, read_type) = (researcher("ann"), add_read_type())
+    body = lab.order_body(read_type, [("AA", 100)], name: "leaf")
+
+    // The order's name comes first in the body, and the sample's second.
+    parts = body.split_text("leaf").list()
+    for (size, status) in [(0, 400), (101, 400), (100, 201)] {
+      name = "é".repeat(size)
+      expect ann.post("/orders", "{parts[0]}{name}{parts[1]}leaf{parts[2]}").status() == status
+      expect ann.post("/orders", "{parts[0]}leaf{parts[1]}{name}{parts[2]}").status() == status
+    }
+  })
+}
+
+test "an order has at most 1,000 samples" {
+  with_server(() => {
+    (ann, read_type) = (researcher("ann"), add_read_type())
+    for (size, status) in [(1_001, 400), (1_000, 201)] {
+      body = lab.order_body(read_type, List.filled(size, ("AA", 100)))
+      expect ann.post("/orders", body).status() == status
+    }
+  })
+}
+
 test "a retry doesn't order twice, even if a reply is lost" {
   with_server(() => {
     ann = researcher("ann").with_header("idempotency-key", "k")
@@ -59,6 +87,7 @@ test "a retry doesn't order twice, even if a reply is lost" {
   })
 }
 
+// ## Bills
 test "the lab pays to top up a sample that passed intake, and the customer one that failed" {
   with_server(() => {
     (tess, ann, read_type) = (technician(), researcher("ann"), add_read_type())
@@ -98,5 +127,39 @@ test "the lab also pays when the repeat of a failed run falls short, after an ea
     expect lab.next_run(ann, id) == `{"kind":"top_up","reads":30,"payer":"lab"}`
     expect load(tess, plan(tess, read_type).id, [(id, 30)]).status() == 204
     expect lab.bill(ann, placed.id) == 30
+  })
+}
+
+test "extra reads in the rest of a split order cover a shortfall, and are charged" {
+  with_server(() => {
+    (tess, ann) = ann_orders(["AA"])
+    _ = sequence(tess, [40], capacity: 70)
+    expect state(ann) == "waiting, 60 missing: initial of 30, customer pays"
+    _ = sequence(tess, [60])
+    expect state(ann) == "complete, 0 missing"
+
+    shown = ann.get("/orders/1/bill")
+    expect shown.int_at("lines.size") == 2
+    for at, cents in [40, 60] {
+      expect shown.text_at("lines.{at}.kind") == "initial"
+      expect shown.int_at("lines.{at}.cents") == cents
+    }
+  })
+}
+
+test "if a run and its top-up are both failed, their reads are run again and charged" {
+  with_server(() => {
+    (tess, ann) = ann_orders(["AA"])
+    runs = [60, 40].map(reads => sequence(tess, [reads]))
+    expect lab.bill(ann) == 60
+    for run in runs {
+      expect lab.fail_run(tess, run, lab.overwrite).status() == 204
+    }
+
+    expect lab.bill(ann) == 0
+    expect state(ann) == "waiting, 100 missing: initial of 100, customer pays"
+
+    _ = sequence(tess, [100])
+    expect lab.bill(ann) == 100 and ann.get("/orders/1/bill").int_at("lines.size") == 3
   })
 }

@@ -53,6 +53,24 @@ test "a passed intake check is fixed while its sample is in a run, and canceling
   })
 }
 
+test "a plan that's sent twice under one idempotency key is one run" {
+  with_server(() => {
+    (tess, ann) = lab.ann_orders(["AA", "AA"])
+    keyed = tess.with_header("idempotency-key", "first")
+    for _ in 0..2 {
+      expect plan(keyed, 1) == lab.Placed { id: 1, sample_ids: [1] }
+    }
+
+    expect ann.get("/samples/2").text_at("status") == "waiting"
+
+    // A refusal isn't kept under its key, so the same key can be used to overwrite.
+    expect lab.load(tess, 1, [(1, 60)]).status() == 204
+    rekeyed = tess.with_header("idempotency-key", "second")
+    expect lab.load(rekeyed, 1, [(1, 80)]).status() == 409
+    expect lab.load(rekeyed, 1, [(1, 80)], lab.overwrite).status() == 204 and lab.bill(ann) == 80
+  })
+}
+
 test "when technicians plan at once, each sample gets one place" {
   with_server(() => {
     (staff, read_type) = ([technician(), technician("tom"), technician("tia")], add_read_type())

@@ -50,6 +50,21 @@ test "a sample's researcher or the lab can stop it" {
   })
 }
 
+test "a run that was planned before a sample was stopped goes ahead, and is billed" {
+  with_server(() => {
+    (tess, ann) = ann_orders(["AA"])
+    run = lab.plan(tess, 1).id
+    expect lab.stop(ann, 1).status() == 204
+    shown = ann.get("/samples/1")
+    expect shown.text_at("status") == "planned" and shown.json_at("is_stopped") == "true"
+
+    expect lab.load(tess, run, [(1, 60)]).status() == 204
+    expect lab.state(ann) == "stopped, 40 missing" and lab.bill(ann) == 60
+    refusal = lab.try_plan(tess, 1)
+    expect refusal.status() == 409 and refusal.text_at("code") == "nothing_to_run"
+  })
+}
+
 // ## Correcting an intake check after a run
 fn intake_and_bill(client: TestClient) -> (Text, Int) {
   (client.get("/samples/1").text_at("intake"), lab.bill(client))
