@@ -343,8 +343,7 @@ test "a read type, an order and a sample that were stored before policies have t
       """,
   ]
 
-  // The first 21 steps end with dropping intake_is_fixed_once_placed.
-  test_db.run(main.main, database.Migrations.steps[..21], inserts: old_rows, () => {
+  test_db.run(main.main, database.schema_with_late_passes, inserts: old_rows, () => {
     tess = technician()
     expect shown_policy(tess) == "0 0 1 null"
     expect state(tess) == "waiting, 4 missing: top_up of 4, lab pays"

@@ -1,7 +1,6 @@
 // Staff load a run's results or fail it, and may overwrite what they loaded.
 import keys
 import tasks
-import server/db { Schema }
 import server/scenarios { Reply, kill, start }
 import server/test_db
 import ./database
@@ -165,8 +164,7 @@ test "a good run that an earlier release stored is kept too" {
       """,
   ]
 
-  // The first 30 steps end with the dropping of a_sample_keeps_its_terms.
-  test_db.run(main.main, database.Migrations.steps[..30], inserts: old_rows, () => {
+  test_db.run(main.main, database.schema_with_tag_corrections, inserts: old_rows, () => {
     admin = lab.admin()
     expect_kept(load(admin, 1, [(1, 70)]))
     expect_kept(lab.fail_run(admin, 1))

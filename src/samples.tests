@@ -198,8 +198,7 @@ test "a sample that was stored before corrections were allowed can be corrected"
       """,
   ]
 
-  // The first 18 steps end with first_admin_has_no_stored_token.
-  test_db.run(main.main, database.Migrations.steps[..18], inserts: old_rows, () => {
+  test_db.run(main.main, database.first_schema, inserts: old_rows, () => {
     expect check_in(technician(), passed: [1]).status() == 409
     expect intake_and_bill(admin()) == ("failed", 100)
     expect check_in(admin(), passed: [1]).status() == 204

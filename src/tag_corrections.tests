@@ -150,8 +150,7 @@ test "runs that were stored before tags could be corrected keep theirs, unless t
       """,
   ]
 
-  // The first 24 steps end with add_sample_release.
-  test_db.run(main.main, database.Migrations.steps[..24], inserts: old_rows, () => {
+  test_db.run(main.main, database.schema_with_policies, inserts: old_rows, () => {
     admin = lab.admin()
     expect correct(admin, "CC") == 204
     expect [1, 2, 3].flat_map(run => tags_at(admin, "/runs/{run}")) == ["AA", "AA", "CC"]
