@@ -170,6 +170,7 @@ pub fn sequence(client: TestClient, reads: [Int], capacity: Int = 1_000) -> Int 
   run.id
 }
 
+// ## What callers are shown
 // A sample's status and missing reads, and any next run's kind, reads and payer.
 pub fn state(client: TestClient, sample: Int = 1) -> Text {
   shown = client.get("/samples/{sample}")
@@ -187,4 +188,35 @@ pub fn next_run(client: TestClient, sample: Int = 1) -> Text {
 // An order's total so far, in cents.
 pub fn bill(client: TestClient, order_id: Int = 1) -> Int {
   client.get("/orders/{order_id}/bill").int_at("total_cents")
+}
+
+// Sample 1's intake check, and its order's bill.
+pub fn intake_and_bill(client: TestClient) -> (Text, Int) {
+  (client.get("/samples/1").text_at("intake"), bill(client))
+}
+
+// The four fields of the policy of the read type that's listed `at`.
+pub fn shown_policy(client: TestClient, at: Int = 0) -> Text {
+  listed = client.get("/read-types")
+  fields = ["tolerance_percent", "margin_percent", "min_top_up_reads", "max_top_ups"]
+  fields.map(field => listed.json_at("items.{at}.{field}")).join(" ")
+}
+
+// The tags of the run or the order at `path`.
+pub fn tags_at(client: TestClient, path: Str) -> List<Text> {
+  shown = client.get(path)
+  List.filled_by(shown.int_at("samples.size"), at => shown.text_at("samples.{at}.tag"))
+}
+
+// Sample 1's tag, beside all that correcting it has to leave alone.
+pub fn tag_summary(client: TestClient) -> Text {
+  shown = client.get("/samples/1")
+  (tag, status) = (shown.text_at("tag"), shown.text_at("status"))
+  "{tag} {status}, {shown.int_at("usable_reads")} reads, {bill(client)} cents"
+}
+
+// Expects the refusal that keeps a good run's reads.
+pub fn expect_kept(reply: Reply) {
+  expect reply.status() == 409
+  expect reply.text_at("code") == "run_has_results" and reply.contains("?overwrite=true")
 }

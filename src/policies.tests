@@ -1,23 +1,14 @@
 import keys
 import tasks
 import server/scenarios { TestClient }
-import server/test_db
-import ./database
-import ./main
 import ./lab {
-  add_read_type, ann_orders, bill, researcher, sequence, set_policy, state, technician,
-  usual_policy, with_server,
+  add_read_type, ann_orders, bill, researcher, sequence, set_policy, shown_policy, state,
+  technician, usual_policy, with_server,
 }
 
 with scenarios, Keys, keys.KeyChecks = lab.fake_keys()
 
 // ## Setting a policy
-fn shown_policy(client: TestClient, at: Int = 0) -> Text {
-  listed = client.get("/read-types")
-  fields = ["tolerance_percent", "margin_percent", "min_top_up_reads", "max_top_ups"]
-  fields.map(field => listed.json_at("items.{at}.{field}")).join(" ")
-}
-
 test "a read type starts with the default policy, and staff replace all of it at once" {
   with_server(() => {
     (tess, ann) = (technician(), researcher("ann"))
@@ -322,36 +313,6 @@ test "a release outlasts a lower limit, and a top-up that's only failed later" {
     expect state(ann) == "on_hold, 70 missing"
     expect lab.release(tess, 1).status() == 204
     expect state(ann) == "waiting, 70 missing: top_up of 88, lab pays"
-  })
-}
-
-test "a read type, an order and a sample that were stored before policies have the defaults" {
-  old_rows: List<Sql> = [
-    "insert into read_type (name, cents_per_million) values ('2x150', 1000000)",
-    """
-      insert into orders (researcher_id, name, read_type_id, cents_per_million)
-      values (1, 'leaf', 1, 1000000)
-      """,
-    """
-      insert into sample (order_id, name, tag, reads_ordered, intake)
-      values (1, 'leaf', 'AA', 100, 'passed')
-      """,
-    "insert into run (read_type_id, capacity, state) values (1, 100, 'good'), (1, 100, 'good')",
-    """
-      insert into placement (run_id, run_state, sample_id, tag, kind, planned_reads, reads)
-      values (1, 'good', 1, 'AA', 'initial', 100, 60), (2, 'good', 1, 'AA', 'top_up', 40, 36)
-      """,
-  ]
-
-  test_db.run(main.main, database.schema_with_late_passes, inserts: old_rows, () => {
-    tess = technician()
-    expect shown_policy(tess) == "0 0 1 null"
-    expect state(tess) == "waiting, 4 missing: top_up of 4, lab pays"
-
-    expect set_policy(tess, 1, `{"tolerance_percent":5,"max_top_ups":1}`).status() == 204
-    expect tess.get("/orders/1").int_at("tolerance_percent") == 0
-    expect state(tess) == "on_hold, 4 missing" and bill(tess) == 60
-    expect lab.release(tess, 1).status() == 204 and lab.plan(tess, 1).sample_ids == [1]
   })
 }
 

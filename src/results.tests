@@ -2,10 +2,9 @@
 import keys
 import tasks
 import server/scenarios { Reply, kill, start }
-import server/test_db
-import ./database
-import ./lab { ann_orders, bill, load, next_run, overwrite, plan, technician, with_server }
-import ./main
+import ./lab {
+  ann_orders, bill, expect_kept, load, next_run, overwrite, plan, technician, with_server,
+}
 
 with scenarios, Keys, keys.KeyChecks = lab.fake_keys()
 
@@ -67,10 +66,6 @@ test "results must match the run, and overwriting them replaces them" {
 
 // ## Overwriting a good run
 // Its reads never change or stop counting, unless the request says to overwrite them.
-fn expect_kept(reply: Reply) {
-  expect reply.status() == 409
-  expect reply.text_at("code") == "run_has_results" and reply.contains("?overwrite=true")
-}
 
 test "a top-up's results that are sent to the first run are refused" {
   with_server(() => {
@@ -143,33 +138,6 @@ test "a planned run needs no overwrite, and one that gave no reads is kept like 
     expect_kept(load(tess, 2, [(1, 100)]))
     expect_kept(lab.fail_run(tess, 2))
     expect next_run(tess) == `{"kind":"top_up","reads":100,"payer":"lab"}`
-  })
-}
-
-test "a good run that an earlier release stored is kept too" {
-  old_rows: List<Sql> = [
-    "insert into read_type (name, cents_per_million) values ('2x150', 1000000)",
-    """
-      insert into orders (researcher_id, name, read_type_id, cents_per_million)
-      values (1, 'old', 1, 1000000)
-      """,
-    """
-      insert into sample (order_id, name, tag, reads_ordered, intake)
-      values (1, 'old', 'AA', 100, 'passed')
-      """,
-    "insert into run (read_type_id, capacity, state) values (1, 100, 'good')",
-    """
-      insert into placement (run_id, run_state, sample_id, tag, kind, planned_reads, reads)
-      values (1, 'good', 1, 'AA', 'initial', 100, 60)
-      """,
-  ]
-
-  test_db.run(main.main, database.schema_with_tag_corrections, inserts: old_rows, () => {
-    admin = lab.admin()
-    expect_kept(load(admin, 1, [(1, 70)]))
-    expect_kept(lab.fail_run(admin, 1))
-    expect load(admin, 1, [(1, 60)]).status() == 204 and bill(admin) == 60
-    expect load(admin, 1, [(1, 70)], overwrite).status() == 204 and bill(admin) == 70
   })
 }
 

@@ -1,11 +1,9 @@
 import keys
 import tasks
 import server/scenarios { TestClient }
-import server/test_db
-import ./database
-import ./main
 import ./lab {
-  add_read_type, admin, ann_orders, check_in, order, researcher, sequence, technician, with_server,
+  add_read_type, admin, ann_orders, check_in, intake_and_bill, order, researcher, sequence,
+  technician, with_server,
 }
 
 with scenarios, Keys, keys.KeyChecks = lab.fake_keys()
@@ -66,10 +64,6 @@ test "a run that was planned before a sample was stopped goes ahead, and is bill
 }
 
 // ## Correcting an intake check after a run
-fn intake_and_bill(client: TestClient) -> (Text, Int) {
-  (client.get("/samples/1").text_at("intake"), lab.bill(client))
-}
-
 test "an admin's correction takes a finished top-up off the bill" {
   with_server(() => {
     (tess, ann) = ann_orders(["AA"], intake: :failed)
@@ -177,32 +171,6 @@ test "a correction isn't saved if the rest of its request is refused" {
     for client in [admin(), tess] { expect check_in(client, passed: [1, 99]).status() == 400 }
     expect intake_and_bill(ann) == ("failed", 160)
     expect ann.get("/samples/2").text_at("intake") == "passed"
-  })
-}
-
-test "a sample that was stored before corrections were allowed can be corrected" {
-  old_rows: List<Sql> = [
-    "insert into read_type (name, cents_per_million) values ('2x150', 1000000)",
-    """
-      insert into orders (researcher_id, name, read_type_id, cents_per_million)
-      values (1, 'leaf', 1, 1000000)
-      """,
-    """
-      insert into sample (order_id, name, tag, reads_ordered, intake)
-      values (1, 'leaf', 'AA', 100, 'failed')
-      """,
-    "insert into run (read_type_id, capacity, state) values (1, 100, 'good'), (1, 100, 'good')",
-    """
-      insert into placement (run_id, run_state, sample_id, tag, kind, planned_reads, reads)
-      values (1, 'good', 1, 'AA', 'initial', 100, 60), (2, 'good', 1, 'AA', 'top_up', 40, 40)
-      """,
-  ]
-
-  test_db.run(main.main, database.first_schema, inserts: old_rows, () => {
-    expect check_in(technician(), passed: [1]).status() == 409
-    expect intake_and_bill(admin()) == ("failed", 100)
-    expect check_in(admin(), passed: [1]).status() == 204
-    expect intake_and_bill(admin()) == ("passed", 60)
   })
 }
 

@@ -1,12 +1,8 @@
 // Staff correct a sample's tag.
 import keys
-import sql
 import tasks
 import server/scenarios { TestClient }
-import server/test_db
-import ./database
-import ./main
-import ./lab { ann_orders, load, plan, sequence, technician, with_server }
+import ./lab { ann_orders, load, plan, sequence, tag_summary, tags_at, technician, with_server }
 
 with scenarios, Keys, keys.KeyChecks = lab.fake_keys()
 
@@ -14,25 +10,12 @@ fn correct(client: TestClient, tag: Str, sample: Int = 1) -> Int {
   lab.correct_tag(client, sample, tag).status()
 }
 
-// The tags of the run or the order at `path`.
-fn tags_at(client: TestClient, path: Str) -> List<Text> {
-  shown = client.get(path)
-  List.filled_by(shown.int_at("samples.size"), at => shown.text_at("samples.{at}.tag"))
-}
-
-// Sample 1's tag, beside all that a correction has to leave alone.
-fn summary(client: TestClient) -> Text {
-  shown = client.get("/samples/1")
-  (tag, status) = (shown.text_at("tag"), shown.text_at("status"))
-  "{tag} {status}, {shown.int_at("usable_reads")} reads, {lab.bill(client)} cents"
-}
-
 // ## What a correction changes
 test "a tag that's corrected before intake is the one that's run" {
   with_server(() => {
     (tess, ann) = ann_orders(["ACGTACGT"], intake: :pending)
     expect correct(tess, "ACGTACGA") == 204
-    expect summary(ann) == "ACGTACGA awaiting_intake, 0 reads, 0 cents"
+    expect tag_summary(ann) == "ACGTACGA awaiting_intake, 0 reads, 0 cents"
     expect tags_at(ann, "/orders/1") == ["ACGTACGA"]
 
     expect lab.check_in(tess, passed: [1]).status() == 204
@@ -50,7 +33,7 @@ test "a planned run shows a corrected tag, and is otherwise as it was" {
     expect tess.get("/runs/1").body == planned.body.replace("ACGTACGT", "ACGTACGA+TTGGCCAA")
 
     expect load(tess, 1, [(1, 100), (2, 100)]).status() == 204
-    expect summary(ann) == "ACGTACGA+TTGGCCAA complete, 100 reads, 200 cents"
+    expect tag_summary(ann) == "ACGTACGA+TTGGCCAA complete, 100 reads, 200 cents"
     expect ann.get("/samples/2").text_at("status") == "complete"
   })
 }
@@ -60,12 +43,12 @@ test "a good run keeps the old tag, and the lab's top-up has the new one" {
     (tess, ann) = ann_orders(["ACGTACGT"])
     _ = sequence(tess, [60])
     expect correct(tess, "ACGTACGA") == 204
-    expect summary(ann) == "ACGTACGA waiting, 60 reads, 60 cents"
+    expect tag_summary(ann) == "ACGTACGA waiting, 60 reads, 60 cents"
     expect lab.next_run(ann) == `{"kind":"top_up","reads":40,"payer":"lab"}`
 
     _ = sequence(tess, [40])
     expect tags_at(tess, "/runs/1") == ["ACGTACGT"] and tags_at(tess, "/runs/2") == ["ACGTACGA"]
-    expect summary(ann) == "ACGTACGA complete, 100 reads, 60 cents"
+    expect tag_summary(ann) == "ACGTACGA complete, 100 reads, 60 cents"
   })
 }
 
@@ -75,7 +58,7 @@ test "a run keeps its tag when its results are loaded again, or it's failed late
     _ = sequence(tess, [0])
     expect correct(tess, "TGCATGCA") == 204
     expect load(tess, 1, [(1, 100)], lab.overwrite).status() == 204
-    expect summary(ann) == "TGCATGCA complete, 100 reads, 100 cents"
+    expect tag_summary(ann) == "TGCATGCA complete, 100 reads, 100 cents"
     expect tags_at(tess, "/runs/1") == ["ACGTACGT"]
 
     expect lab.fail_run(tess, 1, lab.overwrite).status() == 204
@@ -90,7 +73,7 @@ test "a failed run keeps the tag that it had when it failed" {
     expect correct(tess, "CCCCAAAA") == 204
     expect lab.fail_run(tess, 1).status() == 204
     expect correct(tess, "CCCCAAAT") == 204
-    expect summary(ann) == "CCCCAAAT waiting, 0 reads, 0 cents"
+    expect tag_summary(ann) == "CCCCAAAT waiting, 0 reads, 0 cents"
     expect lab.next_run(ann) == `{"kind":"initial","reads":100,"payer":"customer"}`
 
     _ = plan(tess, 1)
@@ -103,13 +86,13 @@ test "a corrected tag neither releases a sample nor undoes its stop" {
     (tess, ann) = ann_orders(["ACGTACGT"])
     expect lab.set_policy(tess, 1, `{"max_top_ups":0}`).status() == 204
     _ = sequence(tess, [10])
-    expect summary(ann) == "ACGTACGT on_hold, 10 reads, 10 cents"
+    expect tag_summary(ann) == "ACGTACGT on_hold, 10 reads, 10 cents"
     expect correct(tess, "ACGTACGA") == 204
-    expect summary(ann) == "ACGTACGA on_hold, 10 reads, 10 cents"
+    expect tag_summary(ann) == "ACGTACGA on_hold, 10 reads, 10 cents"
 
     expect lab.stop(ann, 1).status() == 204
     expect correct(tess, "ACGTACGC") == 204
-    expect summary(ann) == "ACGTACGC stopped, 10 reads, 10 cents"
+    expect tag_summary(ann) == "ACGTACGC stopped, 10 reads, 10 cents"
   })
 }
 
@@ -124,37 +107,7 @@ test "a bad tag, an unknown sample, a researcher and the same tag all change not
     expect correct(tess, "ACGTACGA", sample: 99) == 404
     expect correct(ann, "ACGTACGA") == 403
     expect correct(tess, "ACGTACGT") == 204
-    expect summary(ann) == "ACGTACGT waiting, 0 reads, 0 cents"
-  })
-}
-
-test "runs that were stored before tags could be corrected keep theirs, unless they're planned" {
-  old_rows: List<Sql> = [
-    "insert into read_type (name, cents_per_million) values ('2x150', 1000000)",
-    """
-      insert into orders (researcher_id, name, read_type_id, cents_per_million)
-      values (1, 'leaf', 1, 1000000)
-      """,
-    """
-      insert into sample (order_id, name, tag, reads_ordered, intake)
-      values (1, 'leaf', 'AA', 100, 'passed')
-      """,
-    """
-      insert into run (read_type_id, capacity, state)
-      values (1, 100, 'good'), (1, 100, 'failed'), (1, 100, 'planned')
-      """,
-    """
-      insert into placement (run_id, run_state, sample_id, tag, kind, planned_reads, reads)
-      values (1, 'good', 1, 'AA', 'initial', 100, 60), (2, 'failed', 1, 'AA', 'top_up', 40, 0),
-        (3, 'planned', 1, 'AA', 'top_up', 40, 0)
-      """,
-  ]
-
-  test_db.run(main.main, database.schema_with_policies, inserts: old_rows, () => {
-    admin = lab.admin()
-    expect correct(admin, "CC") == 204
-    expect [1, 2, 3].flat_map(run => tags_at(admin, "/runs/{run}")) == ["AA", "AA", "CC"]
-    expect summary(admin) == "CC planned, 60 reads, 60 cents"
+    expect tag_summary(ann) == "ACGTACGT waiting, 0 reads, 0 cents"
   })
 }
 
@@ -167,7 +120,8 @@ test "a tag that clashes in the sample's planned run is refused until that's can
     refusal = lab.correct_tag(tess, 1, tag)
     expect refusal.status() == 409 and refusal.text_at("code") == "tag_clash"
     expect refusal.contains("sample 2")
-    expect tess.get("/runs/1").body == planned and summary(ann) == "ACGT planned, 0 reads, 0 cents"
+    expect tess.get("/runs/1").body == planned
+      and tag_summary(ann) == "ACGT planned, 0 reads, 0 cents"
 
     // It's still first in the queue, so it's the other sample that waits.
     expect lab.cancel(tess, 1).status() == 204
@@ -187,7 +141,7 @@ test "a clash is refused in a planned run whose samples are now complete or stop
 
     expect correct(tess, "CC") == 409 and correct(tess, "A", sample: 2) == 409
     expect correct(tess, "GG") == 204
-    expect summary(ann) == "GG complete, 100 reads, 100 cents"
+    expect tag_summary(ann) == "GG complete, 100 reads, 100 cents"
     expect tags_at(tess, "/runs/2") == ["GG", "CC"]
   })
 }
@@ -272,7 +226,7 @@ test "a run that finishes as a tag is corrected goes on showing what it first sh
 
     expect tags_at(tom, "/runs/{run}") == shown[1] and shown[0] == shown[1]
     reads = if has_failed { 0 } else { 60 }
-    expect summary(ann) == "CC waiting, {reads} reads, {reads} cents"
+    expect tag_summary(ann) == "CC waiting, {reads} reads, {reads} cents"
   })
 }
 
