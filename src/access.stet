@@ -6,7 +6,6 @@ import json { Json }
 import keys
 import sql { Row }
 import server/auth
-import server/db { Tx }
 import server/http { MaybeStaff, SignedIn, Staff }
 import server/row_ids { Id }
 import server/tables
@@ -32,13 +31,7 @@ pub Admin is verbs.Caller<Text> {
   }
 }
 
-// Tells the database that an admin is making this transaction. The setting ends with it, so
-// the connection's next request doesn't inherit it.
-pub fn declare_if_admin(edit tx: Tx, staff: Staff<Text>) {
-  if staff.role == Int(Role.admin) {
-    tx.execute("select set_config('lab.is_admin', 'true', true)")
-  }
-}
+pub fn is_admin(staff: Staff<Text>) -> Bool { staff.role == Int(Role.admin) }
 
 // The first migration adds this account.
 const admin_id: Str = "1"

@@ -3,8 +3,8 @@
 // that no longer say anything about today.
 //
 // If a request breaks a rule that has a `message`, it gets that in a 409. Two other rules refuse
-// requests by design, and their handlers word the 409: a_late_pass_needs_an_admin and
-// a_good_run_keeps_its_reads. The rest are there to catch a bug.
+// requests by design, a_late_pass_needs_an_admin and a_good_run_keeps_its_reads, and permits.stet
+// has their settings and their 409s. The rest are there to catch a bug.
 import server/db
 import server/db_rules
 import server/idempotency_sql

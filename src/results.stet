@@ -1,11 +1,11 @@
 // Technicians say how each run turned out.
 import error
 import json { Json }
-import sql
 import server/db { Tx }
 import server/http { Staff }
 import server/verbs { Verbs }
 import ./access
+import ./permits
 import ./planner
 import ./progress { Reads }
 
@@ -20,27 +20,17 @@ data Results is Json { samples: Yields }
 
 // A Bool would take other words for true as well.
 type Flag = Text where it == "true" or it == "false", "must be true or false"
+
+// A mistyped id looks just like a correction, so a good run is only changed if the request says to.
 data Consent is http.Query { overwrite: Flag = "false" }
 
-// A mistyped id looks just like a correction. So the database refuses a write that would change or
-// discard a good run's reads, unless the run has been opened for it. Returns the rows' count.
-fn write_run(edit tx: Tx, id: Int, consent: Consent, write: sql.Statement) -> Int {
-  if consent.overwrite == "true" {
-    tx.execute("select set_config('lab.open_run', {id}::text, true)")
-  }
-
-  tx.execute_and_count(write) catch e {
-    if e.cause is not :constraint("a_good_run_keeps_its_reads") { fail e }
-    fail error.conflict(
-      "That run already has results. If it's the run that you meant, send this again with ?overwrite=true.",
-      code: "run_has_results",
-    )
-  }
-}
+fn Consent.is_given(self) -> Bool { @overwrite == "true" }
 
 // Results that overwrite a run's replace them, so they can be corrected and never count twice.
 // Every sample has to be listed, or one that was left out by mistake would be topped up.
 fn load_results(staff: Staff<Text>, edit tx: Tx, id: Int, consent: Consent, results: Results) {
+  // This has to come first. By making a planned run good, it has the database open that run for the
+  // update of its reads below, which then needs no consent. A run that was already good stays shut.
   tx.must_change("update {access.runs(staff)} set state = 'good' where id = {id}")
 
   placements = access.placements(staff).where("run_id = {id}")
@@ -52,17 +42,17 @@ fn load_results(staff: Staff<Text>, edit tx: Tx, id: Int, consent: Consent, resu
   )
 
   reads = results.samples.map(each => Int(each.reads))
-  _ = write_run(edit tx, id, consent, """
+  _ = permits.write(edit tx, :overwrite(id), is_granted: consent.is_given(), """
     update {placements} set reads = ({reads}::bigint[])[array_position({ids}::bigint[], sample_id)]
     """)
 }
 
 // A run can be failed before its results are loaded or at any time after. Its reads stay on record.
 fn fail_run(staff: Staff<Text>, edit tx: Tx, id: Int, consent: Consent) {
-  changed = write_run(
+  changed = permits.write(
     edit tx,
-    id,
-    consent,
+    :overwrite(id),
+    is_granted: consent.is_given(),
     "update {access.runs(staff)} set state = 'failed' where id = {id}",
   )
   if changed == 0 { fail error.not_found() }

@@ -8,6 +8,7 @@ import server/verbs { Verbs }
 import ./access { Reach }
 import ./billing { Payer }
 import ./inputs { Paging }
+import ./permits
 import ./policies { Policy, Tolerance }
 import ./progress { Intake, Kind, Placement, PositiveReads, Progress, Status }
 import ./tags { Tag }
@@ -234,17 +235,9 @@ fn record_intake(staff: Staff<Text>, edit tx: Tx, checks: IntakeChecks) {
     code: "bad_samples",
   )
 
-  access.declare_if_admin(edit tx, staff)
-
-  // Unlike `execute`, this waits for the database's answer, so that a refusal can be caught.
-  _ = tx.execute_and_count("""
+  _ = permits.write(edit tx, :late_pass, is_granted: access.is_admin(staff), """
     update {samples}
     set intake = case when id = any({checks.passed}) then 'passed' else 'failed' end
     where id = any({ids})
-    """) catch e {
-    if e.cause is not :constraint("a_late_pass_needs_an_admin") { fail e }
-    fail error.conflict(
-      "Once a sample is in a run, only an admin can correct its intake to passed."
-    )
-  }
+    """)
 }
