@@ -7,7 +7,7 @@ import settings
 import system
 import tasks
 import server/config
-import server/db { Db, Tx }
+import server/db { Db }
 import server/http
 import ./access { Role }
 import ./accounts
@@ -15,6 +15,8 @@ import ./database
 import ./read_types
 import ./orders
 import ./samples
+import ./intake_checks
+import ./tag_corrections
 import ./runs
 import ./results
 import ./comparisons
@@ -24,6 +26,8 @@ fn add_routes(edit router: http.Router<Text>) {
   read_types.add_routes(edit router)
   orders.add_routes(edit router)
   samples.add_routes(edit router)
+  intake_checks.add_routes(edit router)
+  tag_corrections.add_routes(edit router)
   runs.add_routes(edit router)
   results.add_routes(edit router)
   comparisons.add_routes(edit router)

@@ -1,7 +1,7 @@
 // Staff load a run's results or fail it, and may overwrite what they loaded.
 import keys
 import tasks
-import server/scenarios { Reply, kill, start }
+import server/scenarios { kill, start }
 import ./lab {
   ann_orders, bill, expect_kept, load, next_run, overwrite, plan, technician, with_server,
 }

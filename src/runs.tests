@@ -37,22 +37,6 @@ test "a run leaves out samples that are unchecked, stopped or of another read ty
   })
 }
 
-test "a passed intake check is fixed while its sample is in a run, and canceling the run frees it" {
-  with_server(() => {
-    (tess, ann, read_type) = (technician(), researcher("ann"), add_read_type())
-    ids = passed_order(ann, read_type, [("AA", 100)]).sample_ids
-    run = plan(tess, read_type)
-    expect ann.get("/samples/{ids[0]}").text_at("status") == "planned"
-    expect check_in(tess, failed: ids).status() == 409
-    expect check_in(tess, passed: ids).status() == 204
-
-    expect lab.cancel(ann, run.id).status() == 403
-    expect lab.cancel(tess, run.id).status() == 204
-    expect check_in(tess, failed: ids).status() == 204
-    expect plan(tess, read_type).sample_ids == ids
-  })
-}
-
 test "a plan that's sent twice under one idempotency key is one run" {
   with_server(() => {
     (tess, ann) = lab.ann_orders(["AA", "AA"])

@@ -1,4 +1,4 @@
-// Samples: their progress, their tags and intake checks, and stopping or releasing them.
+// Samples: their progress, and stopping or releasing them.
 import error
 import json { Json }
 import sql { Row }
@@ -8,7 +8,6 @@ import server/verbs { Verbs }
 import ./access { Reach }
 import ./billing { Payer }
 import ./inputs { Paging }
-import ./permits
 import ./policies { Policy, Tolerance }
 import ./progress { Intake, Kind, Placement, PositiveReads, Progress, Status }
 import ./tags { Tag }
@@ -18,8 +17,6 @@ pub fn add_routes(edit router: http.Router<Text>) {
   router.query("GET /samples/:id", show_sample)
   router.change("POST /samples/:id/stop", stop)
   router.change("POST /samples/:id/release", release)
-  router.change("PUT /samples/:id/tag", correct_tag)
-  router.change("POST /intake-checks", record_intake)
 }
 
 pub data Sample { id: Int, order_id: Int, name: Text, tag: Tag, progress: Progress }
@@ -161,83 +158,5 @@ fn release(staff: Staff<Text>, edit tx: Tx, id: Int) {
   tx.must_change("""
     update {lab.samples()} set top_ups_at_release = {sample.progress.top_ups_at_release}
     where id = {id}
-    """)
-}
-
-data Tagged is Row { sample_id: Int, tag: Tag }
-
-// Returns the id of a sample in this planned run that keeps sample `id` from having `tag`.
-fn clashing_sample(run: [Tagged], id: Int, tag: Tag) -> Int? {
-  claim (result is none)
-    == run.all(other => other.sample_id == id or not tags.clash(other.tag, tag))
-  claim if result is some(found) {
-    found != id and run.any(other => other.sample_id == found and tags.clash(other.tag, tag))
-  }
-
-  run.first_where(other => other.sample_id != id and tags.clash(other.tag, tag))?.sample_id
-}
-
-spec fn can_be_told_apart(run: [Tagged]) -> Bool {
-  every i in 0..run.size {
-    every j in 0..i {
-      run[j].sample_id != run[i].sample_id
-        and run[j].tag != run[i].tag
-        and not tags.clash(run[j].tag, run[i].tag)
-    }
-  }
-}
-
-// No correction that's allowed lets one sample's reads be taken for another's.
-pub proof fn a_corrected_plan_has_no_clash(run: [Tagged], id: Int, tag: Tag) {
-  require can_be_told_apart(run) and clashing_sample(run, id, tag) is none
-
-  claim can_be_told_apart(run.map(each => if each.sample_id == id {
-    Tagged { ..each, tag }
-  } else {
-    each
-  }))
-}
-
-data NewTag is Json { tag: Tag }
-
-// The database carries the tag to the sample's planned run. It only refuses an equal tag there, so
-// this has to look for a clash.
-fn correct_tag(staff: Staff<Text>, edit tx: Tx, id: Int, new: NewTag) {
-  lab = access.whole_lab(staff)
-  current = error.found(tx.one<Text>("select tag from {lab.samples()} where id = {id}"))
-  if new.tag == current { return }
-
-  planned_run = tx.all<Tagged>("""
-    select sample_id, tag from {access.placements(staff)} where run_id = (
-      select run_id from {access.placements(staff)} where sample_id = {id} and run_state = 'planned')
-    order by sample_id
-    """)
-  if clashing_sample(planned_run, id, new.tag) is some(other) {
-    fail error.conflict(
-      "That tag clashes with sample {other}'s, in the same planned run. Correct that one or cancel the run first.",
-      code: "tag_clash",
-    )
-  }
-
-  tx.must_change("update {lab.samples()} set tag = {new.tag} where id = {id}")
-}
-
-type SampleIds = List<Int> where it.size <= 2_000
-data IntakeChecks is Json { passed: SampleIds = [], failed: SampleIds = [] }
-
-// Once a sample is in a run, the database only lets an admin change it, and only to passed. Bills
-// are worked out from the check as it now stands, so there's nothing else to put right.
-fn record_intake(staff: Staff<Text>, edit tx: Tx, checks: IntakeChecks) {
-  (samples, ids) = (access.whole_lab(staff).samples(), checks.passed + checks.failed)
-  error.check(
-    tx.one<Int>("select count(*) from {samples} where id = any({ids})") == ids.size,
-    "Each id must be a sample's, and be listed once.",
-    code: "bad_samples",
-  )
-
-  _ = permits.write(edit tx, :late_pass, is_granted: access.is_admin(staff), """
-    update {samples}
-    set intake = case when id = any({checks.passed}) then 'passed' else 'failed' end
-    where id = any({ids})
     """)
 }

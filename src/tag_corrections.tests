@@ -1,4 +1,3 @@
-// Staff correct a sample's tag.
 import keys
 import tasks
 import server/scenarios { TestClient }

@@ -1,4 +1,5 @@
-// The DNA tags by which a run's reads are sorted into samples.
+// The DNA tags by which a run's reads are sorted into samples, and when two of them clash.
+// planner.stet keeps a clash out of a new plan, and tag_corrections.stet out of one that's made.
 
 const max_index_size = 32
 
