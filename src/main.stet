@@ -14,7 +14,8 @@ import ./accounts
 import ./database
 import ./read_types
 import ./orders
-import ./samples
+import ./sample_routes
+import ./holds
 import ./intake_checks
 import ./tag_corrections
 import ./runs
@@ -25,7 +26,8 @@ fn add_routes(edit router: http.Router<Text>) {
   accounts.add_routes(edit router)
   read_types.add_routes(edit router)
   orders.add_routes(edit router)
-  samples.add_routes(edit router)
+  sample_routes.add_routes(edit router)
+  holds.add_routes(edit router)
   intake_checks.add_routes(edit router)
   tag_corrections.add_routes(edit router)
   runs.add_routes(edit router)

@@ -1,23 +1,12 @@
-// Samples: their progress, and stopping or releasing them.
-import error
+// A sample as the other modules use it: loaded with all of its runs, and shown to a caller.
 import json { Json }
 import sql { Row }
-import server/db { Page, Tx }
-import server/http { MaybeStaff, Staff }
-import server/verbs { Verbs }
+import server/db { Tx }
 import ./access { Reach }
 import ./billing { Payer }
-import ./inputs { Paging }
 import ./policies { Policy, Tolerance }
 import ./progress { Intake, Kind, Placement, PositiveReads, Progress, Status }
 import ./tags { Tag }
-
-pub fn add_routes(edit router: http.Router<Text>) {
-  router.query("GET /samples", list_samples)
-  router.query("GET /samples/:id", show_sample)
-  router.change("POST /samples/:id/stop", stop)
-  router.change("POST /samples/:id/release", release)
-}
 
 pub data Sample { id: Int, order_id: Int, name: Text, tag: Tag, progress: Progress }
 
@@ -117,46 +106,4 @@ pub fn Sample.view(self) -> SampleView {
 
 pub proof fn a_tag_never_changes_progress(sample: Sample, tag: Tag) {
   claim Sample { ..sample, tag }.view() == SampleView { ..sample.view(), tag }
-}
-
-data Filter is http.Query { intake: Intake? = none }
-data Listed is Row { id: Int }
-
-fn list_samples(
-  user: MaybeStaff<Text>,
-  edit tx: Tx,
-  request: http.Request,
-  filter: Filter,
-  paging: Paging,
-) -> Page<SampleView> {
-  reach = access.visible(user)
-  var rows = reach.samples()
-  if filter.intake is some(intake) { rows = rows.where("intake = {intake}") }
-  page = tx.page<Listed>(rows, "id", inputs.page(request, paging, filters: ["intake"]))
-  ids = page.items.map(listed => listed.id)
-  Page {
-    items: load(edit tx, reach, "id = any({ids})").map(sample => sample.view()),
-    next: page.next,
-  }
-}
-
-fn show_sample(user: MaybeStaff<Text>, edit tx: Tx, id: Int) -> SampleView {
-  [sample] = load(edit tx, access.visible(user), "id = {id}") else fail error.not_found()
-  sample.view()
-}
-
-// A run that's already planned goes ahead, since it may be on the sequencer by now.
-fn stop(user: MaybeStaff<Text>, edit tx: Tx, id: Int) {
-  tx.must_change("update {access.visible(user).samples()} set is_stopped = true where id = {id}")
-}
-
-fn release(staff: Staff<Text>, edit tx: Tx, id: Int) {
-  lab = access.whole_lab(staff)
-  var found = load(edit tx, lab, "id = {id}")
-  edit sample = found.first() else fail error.not_found()
-  if not sample.progress.release() { fail error.conflict("That sample isn't on hold.") }
-  tx.must_change("""
-    update {lab.samples()} set top_ups_at_release = {sample.progress.top_ups_at_release}
-    where id = {id}
-    """)
 }
