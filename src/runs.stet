@@ -167,6 +167,7 @@ data Run is Json, Row {
 }
 
 data Filter is http.Query { state: RunState? = none }
+const filter_names = inputs.filter_names<Filter>()
 
 fn list_runs(
   staff: Staff<Text>,
@@ -176,7 +177,7 @@ fn list_runs(
 ) -> Page<Run> {
   var rows = access.runs(staff)
   if filter.state is some(state) { rows = rows.where("state = {state}") }
-  db.page<Run>(rows, "id", inputs.page(request, paging, filters: ["state"]))
+  db.page<Run>(rows, "id", inputs.page(request, paging, filter_names))
 }
 
 data Entry is Json, Row {

@@ -16,6 +16,8 @@ pub fn add_routes(edit router: http.Router<Text>) {
 }
 
 data Filter is http.Query { intake: Intake? = none }
+const filter_names = inputs.filter_names<Filter>()
+
 data Listed is Row { id: Int }
 
 fn list_samples(
@@ -28,7 +30,7 @@ fn list_samples(
   reach = access.visible(user)
   var rows = reach.samples()
   if filter.intake is some(intake) { rows = rows.where("intake = {intake}") }
-  page = tx.page<Listed>(rows, "id", inputs.page(request, paging, filters: ["intake"]))
+  page = tx.page<Listed>(rows, "id", inputs.page(request, paging, filter_names))
   ids = page.items.map(listed => listed.id)
   Page {
     items: samples.load(edit tx, reach, "id = any({ids})").map(sample => sample.view()),
