@@ -95,7 +95,7 @@ pub fn charges(sample: Progress, price: Price) -> List<Charge> {
 }
 
 // The one change that an intake check can have after a run never costs the customer more.
-pub proof fn a_correction_only_waives_top_ups(sample: Progress, price: Price) {
+pub proof fn a_late_pass_only_waives_top_ups(sample: Progress, price: Price) {
   require sample.intake == :failed
 
   spec before = charges(sample, price)

@@ -1,8 +1,27 @@
 // How far a sample's order has been filled, and what it needs next. All of that is worked out from
 // the sample's runs each time, so there's no stored total to put right when a run is failed later.
+//
+// What a sample is missing has two parts, which may have different payers. Its *owed* reads are
+// what good initial runs were planned to give and didn't, less what later top-ups gave. The rest
+// hasn't had its turn. So usable and owed reads together are the *tried* ones. While those are
+// under the order, it asks for the difference as initial reads, and after that for a top-up of
+// what's missing.
+//
+// Here's an order of 100, which progress.tests follows too:
+//
+//     what happens                           usable  owed  tried  it then asks for
+//     run 1 is for 70 initial, and gives 40      40    30     70  30 initial
+//     run 2 is for 30 initial, and gives 45      85    30    115  a top-up of 15
+//     run 3 is a top-up of 15, and gives 5       90    25    115  a top-up of 10
+//     run 2 is failed                            45    25     70  30 initial
+//
+// Run 2's extra reads leave what's owed as it was, though less is then missing. Once that run is
+// failed, its 30 haven't had their turn, and the 25 that are owed wait for them.
 import json { Json }
 import sql { Row }
 import ./policies { Policy, Tolerance }
+
+part progress_proofs
 
 // A trillion is many times what the largest sequencer gives in a run.
 pub const max_reads = 1_000_000_000_000
@@ -46,7 +65,10 @@ pub Status is Json
 // What a sample asks of the next run.
 pub data Need { kind: Kind, reads: PositiveReads }
 
-// The spec's "usable yield". The claims use this, and the code doesn't.
+// ## The rules, in the claims' terms
+// The code below works these out in its own way, and is proved to agree.
+
+// The spec's "usable yield".
 pub spec fn good_reads(placements: [Placement]) -> Int {
   placements.filter(each => each.run_state == :good).sum(each => each.reads)
 }
@@ -99,6 +121,7 @@ pub spec fn is_held(sample: Progress) -> Bool {
 
 pub spec fn is_waiting(sample: Progress) -> Bool { is_due(sample) and not is_held(sample) }
 
+// ## The code
 pub fn Placement.usable_reads(self) -> Reads {
   if @run_state == :good { @reads } else { 0 }
 }
@@ -145,7 +168,8 @@ pub fn Progress.status(self) -> Status {
   if @may_top_up() or @tried_reads() < @reads_ordered { :waiting } else { :on_hold }
 }
 
-// How much of the order has had its turn: the reads that arrived, and those that are owed.
+// How much of the order has had its turn: the reads that arrived, and those that are owed. The top
+// of this file has an example.
 fn Progress.tried_reads(self) -> Int {
   claim result == good_reads(@placements) + owed_reads(@placements)
 
@@ -158,7 +182,7 @@ fn Progress.tried_reads(self) -> Int {
     arrived += each.reads
     tried = match each.kind {
       :initial => tried + max(each.planned_reads, each.reads)
-      :top_up => max(tried, arrived)
+      :top_up => max(tried, arrived)  // It pays off what's owed before it adds anything.
     }
   }
 
@@ -208,82 +232,4 @@ pub fn Progress.release(edit self) -> Bool {
   if @status() != :on_hold { return false }
   @top_ups_at_release = @good_top_ups()
   true
-}
-
-// Only the prover uses this. If runs give a waiting sample what it asks for, it's complete after
-// two at most: the rest of its order, and a top-up. Only a hold can keep it from that top-up.
-pub fn two_full_runs_are_enough(take sample: Progress) -> Bool {
-  claim result
-
-  if sample.status() != :waiting { return true }
-  top_ups = sample.good_top_ups()
-  for run_id in 0..2 {
-    Need { kind, reads } = sample.need() else break
-    sample.placements.push(Placement {
-      run_id,
-      run_state: :good,
-      kind,
-      planned_reads: reads,
-      reads,
-    })
-  }
-
-  sample.status() == :complete or (sample.status() == :on_hold and sample.good_top_ups() == top_ups)
-}
-
-// Only the prover uses this. However few reads a good run gives, nothing that it was planned for
-// comes back as initial reads, which the customer would pay for.
-pub fn a_shortfall_is_never_initial(
-  take sample: Progress,
-  planned_reads: PositiveReads,
-  reads: Reads,
-) -> Bool {
-  claim result
-
-  asked = sample.need() else return true
-  if planned_reads > asked.reads { return true }
-  sample.placements.push(Placement {
-    run_id: 0,
-    run_state: :good,
-    kind: asked.kind,
-    planned_reads,
-    reads,
-  })
-
-  next = sample.need() else return true
-  next.kind == :top_up or (asked.kind == :initial and next.reads <= asked.reads - planned_reads)
-}
-
-// Correcting a failed intake check changes who pays, and not what's run.
-pub proof fn a_correction_keeps_its_place(sample: Progress) {
-  require sample.intake == :failed
-
-  spec corrected = Progress { ..sample, intake: :passed }
-  claim corrected.status() == sample.status() and corrected.need() == sample.need()
-}
-
-pub proof fn a_policy_never_changes_what_is_complete(sample: Progress, policy: Policy) {
-  claim (Progress { ..sample, policy }.status() == :complete) == (sample.status() == :complete)
-}
-
-// Only the prover uses this. Whatever the limit becomes, a released sample waits for a top-up.
-pub fn a_release_outlasts_any_policy(take sample: Progress, policy: Policy) -> Bool {
-  claim result
-
-  if not sample.release() { return true }
-  sample.policy = policy
-  sample.need() is some(need) and need.kind == :top_up
-}
-
-// Only the prover uses this. A failed run doesn't use a release up, and one good top-up does.
-pub fn a_release_is_for_one_top_up(take sample: Progress, run: Placement) -> Bool {
-  claim result
-
-  if run.kind != :top_up or not sample.release() { return true }
-  sample.placements.push(run)
-  match run.run_state {
-    :planned => sample.status() == :planned
-    :failed => sample.status() == :waiting
-    :good => sample.status() is :complete | :on_hold
-  }
 }

@@ -45,6 +45,23 @@ test "the rest of a split order isn't a top-up, and comes before one" {
   expect sample.need() == Need { kind: :top_up, reads: 5 }
 }
 
+// Its usable, owed and tried reads.
+fn tally(sample: Progress) -> (Int, Int, Int) {
+  (usable, tried) = (sample.usable_reads(), sample.tried_reads())
+  (usable, tried - usable, tried)
+}
+
+test "the example at the top of progress.stet" {
+  var sample = order_of_100([ran(:good, :initial, 70, 40)])
+  expect tally(sample) == (40, 30, 70) and sample.need() == Need { kind: :initial, reads: 30 }
+  sample.placements.push(ran(:good, :initial, 30, 45))
+  expect tally(sample) == (85, 30, 115) and sample.need() == Need { kind: :top_up, reads: 15 }
+  sample.placements.push(ran(:good, :top_up, 15, 5))
+  expect tally(sample) == (90, 25, 115) and sample.need() == Need { kind: :top_up, reads: 10 }
+  sample.placements[1].run_state = :failed
+  expect tally(sample) == (45, 25, 70) and sample.need() == Need { kind: :initial, reads: 30 }
+}
+
 test "a sample that's planned or stopped asks for nothing" {
   planned = order_of_100([ran(:planned, :initial, 100, 0)])
   expect planned.status() == :planned and planned.need() is none
