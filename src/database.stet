@@ -90,7 +90,7 @@ const add_order_tolerance = db.step(
 const add_sample_release =
   db.step("add_sample_release", "alter table sample add top_ups_at_release bigint")
 
-// runs.unfinished finds its samples by this. Only staff can add one to it, by an intake check.
+// runs.load_candidates finds its samples by this. Only staff can add one to it, by an intake check.
 const index_checked_samples = db.step(
   "index_checked_samples",
   """

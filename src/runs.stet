@@ -44,27 +44,37 @@ fn requests(candidates: [Sample]) -> List<Slot> {
   })
 }
 
-// The condition leaves out the lab's finished work, so that it isn't loaded. It repeats the rule
-// for being short where no proof can see it, so runs.tests compares it with `need` on every short
-// history. With a join in place of the array, Postgres scans every read type's samples. And its
-// test of intake has to match checked_sample_by_order's, or Postgres reads all that are awaiting
-// intake.
-fn unfinished(edit tx: Tx, staff: Staff<Text>, read_type_id: Int) -> List<Sample> {
-  // Until Postgres's statistics catch up with a flood of orders, it expects millions of rows, and
-  // would spend much longer compiling the query than running it.
-  _ = tx.one<Text>("select set_config('jit', 'off', true)")
+// Until Postgres's statistics catch up with a flood of orders, it expects millions of rows from
+// `load_candidates`, and would spend much longer compiling that query than running it. This lasts
+// until the transaction ends.
+fn turn_off_jit(edit tx: Tx) { _ = tx.one<Text>("select set_config('jit', 'off', true)") }
 
+// Returns a read type's samples that are short, have had their intake check and aren't stopped.
+// Each is waiting, on hold or already planned. The rest of the lab's work isn't loaded.
+fn load_candidates(edit tx: Tx, staff: Staff<Text>, read_type_id: Int) -> List<Sample> {
   lab = access.whole_lab(staff)
-  samples.load(edit tx, lab, """
-    intake <> 'pending' and not is_stopped
-    and order_id = any(array(
+
+  // This has to match checked_sample_by_order's test, or Postgres reads all that are awaiting
+  // intake.
+  is_checked: sql.Where<access.Samples> = "intake <> 'pending'"
+
+  // With a join in place of the array, Postgres scans every read type's samples.
+  is_of_read_type: sql.Where<access.Samples> = """
+    order_id = any(array(
       select orders.id from {lab.orders} where orders.read_type_id = {read_type_id}))
-    and exists (
+    """
+
+  // This repeats progress.is_short where no proof can see it, so runs.tests compares it with `need`
+  // on every short history.
+  is_short: sql.Where<access.Samples> = """
+    exists (
       select 1 from {lab.orders} where orders.id = sample.order_id
       and (100 - orders.tolerance_percent) * sample.reads_ordered > 100 * (
         select coalesce(sum(placement.reads), 0) from {lab.placements()}
         where placement.sample_id = sample.id and placement.run_state = 'good'))
-    """)
+    """
+
+  samples.load(edit tx, lab, "{is_checked} and not is_stopped and {is_of_read_type} and {is_short}")
 }
 
 data Demand is Json { samples: Int, reads: Int }
@@ -110,7 +120,8 @@ pub proof fn no_held_sample_is_planned(
 
 fn show_queue(staff: Staff<Text>, edit tx: Tx, id: Int) -> Queue {
   _ = error.found(tx.find<ReadType>(access.read_types(), id))
-  candidates = unfinished(edit tx, staff, id)
+  turn_off_jit(edit tx)
+  candidates = load_candidates(edit tx, staff, id)
   slots = requests(candidates)
   Queue {
     top_up: demand(slots, :top_up),
@@ -126,7 +137,8 @@ data NewPlacement is Row { run_id: Int, sample_id: Int, tag: Text, kind: Kind, p
 
 fn plan_run(staff: Staff<Text>, edit tx: Tx, new: NewRun) -> Created<Planned> {
   policy = read_types.named_in_body(edit tx, new.read_type_id).policy.value
-  waiting = requests(unfinished(edit tx, staff, new.read_type_id))
+  turn_off_jit(edit tx)
+  waiting = requests(load_candidates(edit tx, staff, new.read_type_id))
   if waiting.is_empty() {
     fail error.conflict("No sample of that read type is waiting.", code: "nothing_to_run")
   }
