@@ -5,11 +5,12 @@ import server/scenarios
 import server/test_db
 import ../lab { with_server }
 import ./checks
-import ./driver { Capacity, Checker, Driver, Overwrite, Step }
+import ./driver { Capacity, Checker, Driver, Overwrite, Pick, Seed, Step }
 import ./model { Intake, Policy, Rate, ReadType, Researcher }
 
 with scenarios, Keys, keys.KeyChecks = lab.fake_keys()
 
+// ## Playing a history
 // Every history begins with these, so that even a short one has tags to clash and reads to bill.
 const opening: List<Step> = [
   :order(:ann, :paired, :passed, 1),
@@ -47,6 +48,7 @@ fn play(steps: [Step]) {
   })
 }
 
+// ## Short histories
 type Steps = List<Step> where it.size <= 20
 
 test "any short history agrees with a plain model" (steps: Steps) {
@@ -54,79 +56,163 @@ test "any short history agrees with a plain model" (steps: Steps) {
   play(steps)
 }
 
+// ## Long histories
+// Each kind of history has a table of how often it draws each step. To add a step, give it a row,
+// and take its share from the last one. The seeds are fixed, since a test with a parameter would be
+// run 200 times.
+const long = 120
+
+// Returns one of `rows`, each as often as its percent says.
+fn draw<Row: Copy>(edit rng: random.Rng, rows: [Row], percent: fn(Row) -> Int) -> Row {
+  expect rows.sum(percent) == 100
+  var left = rng.below(100)
+  for row in rows {
+    left -= percent(row)
+    if left < 0 { return row }
+  }
+
+  panic("the percents add up to 100")
+}
+
+fn any_pick(edit rng: random.Rng) -> Pick { rng.below(12) }
+fn any_seed(edit rng: random.Rng) -> Seed { rng.below(1_000) }
+fn one_of<T: Copy>(edit rng: random.Rng, all: [T]) -> T { all[rng.below(all.size)] }
+
+fn mostly_paired(edit rng: random.Rng) -> ReadType {
+  if rng.chance(0.75) { :paired } else { :single }
+}
+
+// An order that's ready for the busier read type's next run.
+fn ready_order(edit rng: random.Rng) -> Step {
+  :order(one_of(edit rng, Researcher.all), :paired, :passed, any_seed(edit rng))
+}
+
+// ## Everyday work
 // Most steps finish a run, and most runs are tight, so that orders are split and topped up many
 // times before one of their runs is corrected or failed.
-fn random_step(edit rng: random.Rng) -> Step {
-  who = Researcher.all[rng.below(2)]
-  read_type = if rng.chance(0.75) { ReadType.paired } else { :single }
-  capacity = if rng.chance(0.5) { Capacity.tight } else { Capacity.all[rng.below(3)] }
-  (pick, seed) = (rng.below(12), rng.below(1_000))
-  match rng.below(100) {
-    0..=7 => :order(who, read_type, Intake.all[rng.below(3)], seed)
-    8..=15 => :check(Checker.all[seed % 2], pick, rng.chance(0.5))
-    16..=17 => :set_price(read_type, Rate.all[rng.below(3)])
-    18..=24 => :plan(read_type, capacity)
-    25..=36 => :load(pick, seed, :yes)
-    37..=45 => :fail_run(pick, :yes)
-    46..=49 => :cancel(pick % 3)
-    50..=52 => :stop(who, pick)
-    53..=60 => :compare(who, pick, rng.below(12))
-    61 => :restart
-    else => :sequence(read_type, capacity, seed)
+table Everyday | percent: Int {
+  order        | 8
+  check        | 8
+  set_price    | 2
+  plan         | 7
+  load         | 12
+  fail_run     | 9
+  cancel       | 4
+  stop         | 3
+  compare      | 8
+  restart      | 1
+  sequence     | 38
+}
+
+// It always overwrites. Most runs are good, so otherwise nearly every load and failing would be
+// refused, and would change nothing. The histories with mistyped run ids try those refusals.
+fn everyday_step(edit rng: random.Rng) -> Step {
+  (who, read_type) = (one_of(edit rng, Researcher.all), mostly_paired(edit rng))
+  capacity = if rng.chance(0.5) { Capacity.tight } else { one_of(edit rng, Capacity.all) }
+  (pick, seed) = (any_pick(edit rng), any_seed(edit rng))
+  match draw(edit rng, Everyday.all, row => row.percent) {
+    :order => :order(who, read_type, one_of(edit rng, Intake.all), seed)
+    :check => :check(Checker.all[seed % 2], pick, rng.chance(0.5))
+    :set_price => :set_price(read_type, one_of(edit rng, Rate.all))
+    :plan => :plan(read_type, capacity)
+    :load => :load(pick, seed, :yes)
+    :fail_run => :fail_run(pick, :yes)
+    :cancel => :cancel(pick % 3)
+    :stop => :stop(who, pick)
+    :compare => :compare(who, pick, any_pick(edit rng))
+    :restart => :restart
+    :sequence => :sequence(read_type, capacity, seed)
   }
 }
 
-// The seeds are fixed, since a test with a parameter would be run 200 times.
 test "long histories agree with a plain model" {
   set_time_limit(5m)
   var rng = random.new(each(0..6))
-  play(List.filled_by(120, _ => random_step(edit rng)))
+  play(List.filled_by(long, _ => everyday_step(edit rng)))
+}
+
+// ## Policies and releases
+table WithPolicies | percent: Int {
+  release          | 3
+  release_held     | 12
+  order            | 10
+  ample_run        | 10
+  everyday         | 65
+}
+
+// The first step and every 15th after it set a policy, and the table is for the rest.
+fn step_with_policies(edit rng: random.Rng, at: Int) -> Step {
+  if at % 15 == 0 {
+    return :set_policy(mostly_paired(edit rng), one_of(edit rng, Policy.all))
+  }
+
+  match draw(edit rng, WithPolicies.all, row => row.percent) {
+    :release => :release(any_pick(edit rng))
+    :release_held => :release_held(any_pick(edit rng))
+    :order => ready_order(edit rng)
+    :ample_run => :sequence(:paired, :ample, any_seed(edit rng))
+    :everyday => everyday_step(edit rng)
+  }
 }
 
 test "long histories with changing policies and releases agree with a plain model" {
   set_time_limit(5m)
   var rng = random.new(each(6..12))
-  play(List.filled_by(120, at => {
-    if at % 15 == 0 {
-      read_type = if rng.chance(0.75) { ReadType.paired } else { :single }
-      return :set_policy(read_type, Policy.all[rng.below(Policy.all.size)])
-    }
+  play(List.filled_by(long, at => step_with_policies(edit rng, at)))
+}
 
-    match rng.below(100) {
-      0..=2 => :release(rng.below(12))
-      3..=14 => :release_held(rng.below(12))
-      15..=24 => :order(Researcher.all[rng.below(2)], :paired, :passed, rng.below(1_000))
-      25..=34 => :sequence(:paired, :ample, rng.below(1_000))
-      else => random_step(edit rng)
-    }
-  }))
+// ## Corrected tags
+table WithTags        | percent: Int {
+  correct_tag         | 15
+  correct_planned_tag | 15
+  order               | 8
+  ample_plan          | 8
+  set_policy          | 3
+  release_held        | 3
+  everyday            | 48
+}
+
+fn step_with_tags(edit rng: random.Rng) -> Step {
+  match draw(edit rng, WithTags.all, row => row.percent) {
+    :correct_tag => :correct_tag(any_pick(edit rng), any_seed(edit rng))
+    :correct_planned_tag => :correct_planned_tag(any_pick(edit rng), any_seed(edit rng))
+    :order => ready_order(edit rng)
+    :ample_plan => :plan(:paired, :ample)
+    :set_policy => :set_policy(:paired, one_of(edit rng, Policy.all))
+    :release_held => :release_held(any_pick(edit rng))
+    :everyday => everyday_step(edit rng)
+  }
 }
 
 test "long histories with corrected tags agree with a plain model" {
   set_time_limit(5m)
   var rng = random.new(each(12..16))
-  play(List.filled_by(120, _ => match rng.below(100) {
-    0..=14 => :correct_tag(rng.below(12), rng.below(1_000))
-    15..=29 => :correct_planned_tag(rng.below(12), rng.below(1_000))
-    30..=37 => :order(Researcher.all[rng.below(2)], :paired, :passed, rng.below(1_000))
-    38..=45 => :plan(:paired, :ample)
-    46..=48 => :set_policy(:paired, Policy.all[rng.below(Policy.all.size)])
-    49..=51 => :release_held(rng.below(12))
-    else => random_step(edit rng)
-  }))
+  play(List.filled_by(long, _ => step_with_tags(edit rng)))
+}
+
+// ## Mistyped run ids
+// Results and failings go to any recent run, and only one in three of them says to overwrite.
+table WithMistypedIds | percent: Int {
+  load                | 15
+  resend              | 8
+  fail_run            | 10
+  order               | 8
+  everyday            | 59
+}
+
+fn step_with_mistyped_ids(edit rng: random.Rng) -> Step {
+  (pick, overwrite) = (any_pick(edit rng), one_of(edit rng, Overwrite.all))
+  match draw(edit rng, WithMistypedIds.all, row => row.percent) {
+    :load => :load(pick, any_seed(edit rng), overwrite)
+    :resend => :resend(pick, overwrite)
+    :fail_run => :fail_run(pick, overwrite)
+    :order => ready_order(edit rng)
+    :everyday => everyday_step(edit rng)
+  }
 }
 
 test "long histories with mistyped run ids agree with a plain model" {
   set_time_limit(5m)
   var rng = random.new(each(16..19))
-  play(List.filled_by(120, _ => {
-    (pick, overwrite) = (rng.below(12), Overwrite.all[rng.below(3)])
-    match rng.below(100) {
-      0..=14 => :load(pick, rng.below(1_000), overwrite)
-      15..=22 => :resend(pick, overwrite)
-      23..=32 => :fail_run(pick, overwrite)
-      33..=40 => :order(Researcher.all[rng.below(2)], :paired, :passed, rng.below(1_000))
-      else => random_step(edit rng)
-    }
-  }))
+  play(List.filled_by(long, _ => step_with_mistyped_ids(edit rng)))
 }
