@@ -8,104 +8,77 @@ It takes some minutes and 10 GB of disk, so the gate doesn't run it. Give it an 
 ORDERS sets the flood's size, in orders of 1,000 samples.
 """
 import itertools
-import json
 import os
-import subprocess
 import sys
 import threading
 import time
-import urllib.request
 from concurrent.futures import ThreadPoolExecutor
+from pathlib import Path
 
-ADMIN = "the-admin-token-for-this-script"
-URL = f"http://127.0.0.1:{os.environ.get('PORT', 8080)}"
+sys.path.insert(0, str(Path(__file__).resolve().parent.parent / "test"))
+import lab
+from lab import ADMIN, add_read_type, check_in
+
 ORDERS = int(os.environ.get("ORDERS", 9_900))
 PROMPT = 1.5  # seconds
 
 
-def call(token, method, path, body=None):
-    data = None if body is None else json.dumps(body, ensure_ascii=False).encode()
-    request = urllib.request.Request(URL + path, data, {"authorization": f"Bearer {token}"}, method=method)
-    with urllib.request.urlopen(request, timeout=60) as reply:
-        text = reply.read()
-    return json.loads(text) if text else None
-
-
-def call_promptly(method, path, body=None):
+def promptly(request, read_type):
     started = time.monotonic()
-    reply = call(ADMIN, method, path, body)
+    reply = request(read_type)
     seconds = time.monotonic() - started
-    print(f"{seconds:6.2f} s  {method} {path}", flush=True)
+    print(f"{seconds:6.2f} s  {request.__name__}", flush=True)
     assert seconds < PROMPT
     return reply
 
 
-def wait_until_up():
-    for _ in range(300):
-        try:
-            return urllib.request.urlopen(URL + "/healthz").close()
-        except OSError:
-            time.sleep(0.1)
-    raise SystemExit("the server didn't start")
-
-
-def order(token, read_type, samples):
-    return call(token, "POST", "/orders", {"name": "leaf", "read_type_id": read_type, "samples": samples})["sample_ids"]
-
-
 def plate(first):
-    tags = ["".join("ACGT"[number >> 2 * at & 3] for at in range(8)) for number in range(first, first + 1000)]
-    return [{"name": "🌱" * 100, "tag": tag, "reads_ordered": 100} for tag in tags]
+    return ["".join("ACGT"[number >> 2 * at & 3] for at in range(8)) for number in range(first, first + 1000)]
 
 
-def check():
-    account = call(ADMIN, "POST", "/accounts", {"name": "bo", "role": "researcher"})["id"]
-    bo = call(ADMIN, "POST", f"/accounts/{account}/token")["token"]
-    flooded, other = [
-        call(ADMIN, "POST", "/read-types", {"name": name, "cents_per_million": 10**6})["id"]
-        for name in ["2x150", "1x50"]
-    ]
-    samples = plate(0)
-    waiting = order(ADMIN, flooded, samples) + order(ADMIN, flooded, plate(1000))
-    call(ADMIN, "POST", "/intake-checks", {"passed": waiting})
-    unchecked = itertools.cycle(order(ADMIN, other, samples))
+def order(token, read_type, tags):
+    return lab.place_order(token, read_type, tags, 100, sample_name="🌱" * 100)["sample_ids"]
+
+
+def check_plans_during_a_flood():
+    bo = lab.add_account("bo", "researcher")
+    flooded, other = add_read_type("2x150"), add_read_type("1x50")
+    tags = plate(0)
+    waiting = order(ADMIN, flooded, tags) + order(ADMIN, flooded, plate(1000))
+    check_in(ADMIN, passed=waiting)
+    unchecked = itertools.cycle(order(ADMIN, other, tags))
     is_over = threading.Event()
 
     def keep_checking():
         while not is_over.wait(1):
-            call(ADMIN, "POST", "/intake-checks", {"passed": [next(unchecked)]})
+            check_in(ADMIN, passed=[next(unchecked)])
 
     def flood():
         for _ in range(ORDERS):
             if not is_over.is_set():
-                order(bo, flooded, samples)
+                order(bo, flooded, tags)
 
-    def plan():
-        assert call_promptly("GET", f"/read-types/{flooded}/queue")["initial"] == {"samples": 2000, "reads": 200_000}
-        run = call_promptly("POST", "/runs", {"read_type_id": flooded, "capacity": 10**12})
+    def plan_and_cancel():
+        assert promptly(lab.queue, flooded)["initial"] == {"samples": 2000, "reads": 200_000}
+        run = promptly(lab.plan, flooded)
         assert run["sample_ids"] == waiting
-        call(ADMIN, "DELETE", f"/runs/{run['id']}")
+        lab.call(ADMIN, "DELETE", f"/runs/{run['id']}")
 
     with ThreadPoolExecutor() as pool:
         checking, flooding = pool.submit(keep_checking), pool.submit(flood)
         try:
             # Until the flood has ended, Postgres's statistics are far behind it.
             while not flooding.done():
-                plan()
+                plan_and_cancel()
                 time.sleep(10)
             flooding.result()
             print("The flood has ended.")
             for _ in range(5):
-                plan()
+                plan_and_cancel()
         finally:
             is_over.set()
         checking.result()
 
 
-server = subprocess.Popen([sys.argv[1]], env={**os.environ, "ADMIN_TOKEN": ADMIN})
-try:
-    wait_until_up()
-    check()
-finally:
-    server.terminate()
-    server.wait()
+with lab.serving(sys.argv[1], [lab.PORT]):
+    check_plans_during_a_flood()

@@ -1,43 +1,17 @@
 #!/usr/bin/env python3
 """Sends the largest requests to two copies of the built server, which share one database.
 
-ORDERS sets the backlog, in orders of 1,000 samples.
+ORDERS sets the first scene's backlog, in orders of 1,000 samples.
 """
-import json
 import os
-import subprocess
-import time
-import urllib.error
-import urllib.request
 from concurrent.futures import ThreadPoolExecutor
 
-ADMIN = "the-admin-token-for-this-script"
-PORTS = [int(os.environ["PORT"]), int(os.environ["PORT"]) + 1]
+import lab
+from lab import ADMIN, MOST_READS, add_account, add_read_type, attempt, call, check_in, place_order, plan, queue
+
+PORTS = [lab.PORT, lab.PORT + 1]
 ORDERS = int(os.environ.get("ORDERS", 8))
-MOST_READS = 10**12
 READS = MOST_READS // 2000  # so that 2,000 samples exactly fill the largest run
-slowest = {}
-
-
-def call(token, method, path, body=None, port=PORTS[0]):
-    data = None if body is None else json.dumps(body, ensure_ascii=False).encode()
-    headers = {"authorization": f"Bearer {token}", "content-type": "application/json"}
-    request = urllib.request.Request(f"http://127.0.0.1:{port}{path}", data, headers, method=method)
-    started = time.monotonic()
-    with urllib.request.urlopen(request, timeout=60) as reply:
-        text = reply.read()
-    route = method + " " + "/".join(":id" if part.isdigit() else part for part in path.split("/"))
-    slowest[route] = max(slowest.get(route, 0), time.monotonic() - started)
-    return json.loads(text) if text else None
-
-
-def wait_until_up(port):
-    for _ in range(300):
-        try:
-            return urllib.request.urlopen(f"http://127.0.0.1:{port}/healthz").close()
-        except OSError:
-            time.sleep(0.1)
-    raise SystemExit("the server didn't start")
 
 
 def tag(number):
@@ -45,175 +19,150 @@ def tag(number):
     return "A" * 32 + "+" + "".join("ACGT"[number >> 2 * at & 3] for at in reversed(range(32)))
 
 
+def tags_from(first, count=1000):
+    return [tag(first + at) for at in range(count)]
+
+
+def passed_order(read_type, tags, reads):
+    order = place_order(ADMIN, read_type, tags, reads)
+    check_in(ADMIN, passed=order["sample_ids"])
+    return order
+
+
+def results(run, reads):
+    return {"samples": [{"sample_id": sample, "reads": reads} for sample in run["sample_ids"]]}
+
+
 def sequence(run, reads, port=PORTS[0], query=""):
-    results = [{"sample_id": sample, "reads": reads} for sample in run["sample_ids"]]
-    call(ADMIN, "PUT", f"/runs/{run['id']}/results{query}", {"samples": results}, port)
+    call(ADMIN, "PUT", f"/runs/{run['id']}/results{query}", results(run, reads), port)
 
 
-def check():
-    account = call(ADMIN, "POST", "/accounts", {"name": "ann", "role": "researcher"})["id"]
-    ann = call(ADMIN, "POST", f"/accounts/{account}/token")["token"]
-    read_type = call(ADMIN, "POST", "/read-types", {"name": "2x150", "cents_per_million": 10**6})["id"]
+def tags_in(run):
+    """Each of its samples' tags, by the sample's id."""
+    return {each["sample_id"]: each["tag"] for each in call(ADMIN, "GET", f"/runs/{run['id']}")["samples"]}
+
+
+def bill(order, token=ADMIN):
+    return call(token, "GET", f"/orders/{order['id']}/bill")["total_cents"]
+
+
+def check_orders_through_top_ups():
+    """The largest orders, comparisons and runs, through a top-up that's overwritten and then failed."""
+    ann, read_type = add_account("ann", "researcher"), add_read_type("2x150")
 
     # Orders take their tags from two sets in turn, so only two neighbors can share a run.
     orders = []
     for number in range(ORDERS):
-        tags = [tag(number % 2 * 1000 + at) for at in range(1000)]
-        samples = [{"name": "🌱" * 100, "tag": each, "reads_ordered": READS} for each in tags]
-        order = call(ann, "POST", "/orders", {"name": "leaf", "read_type_id": read_type, "samples": samples})
+        tags = tags_from(number % 2 * 1000)
+        order = place_order(ann, read_type, tags, READS, sample_name="🌱" * 100)
         shown = call(ann, "GET", f"/orders/{order['id']}")["samples"]
         assert [(each["id"], each["tag"]) for each in shown] == list(zip(order["sample_ids"], tags))
-        call(ADMIN, "POST", "/intake-checks", {"passed": order["sample_ids"]})
+        check_in(ADMIN, passed=order["sample_ids"])
         orders.append(order)
 
     for _ in range(20):
         call(ann, "POST", "/comparisons", {"name": "drought", "sample_ids": orders[0]["sample_ids"]})
     listed = call(ann, "GET", "/comparisons")["items"]
     assert [len(each["held_up_by"]) for each in listed] == [1000] * 20
-    assert call(ADMIN, "GET", f"/read-types/{read_type}/queue")["initial"]["samples"] == ORDERS * 1000
-
-    def plan(port=PORTS[0]):
-        return call(ADMIN, "POST", "/runs", {"read_type_id": read_type, "capacity": MOST_READS}, port)
+    assert queue(read_type)["initial"]["samples"] == ORDERS * 1000
 
     with ThreadPoolExecutor() as pool:
-        runs = list(pool.map(plan, PORTS))
+        runs = list(pool.map(lambda port: plan(read_type, port=port), PORTS))
         assert len({sample for run in runs for sample in run["sample_ids"]}) == 4000
         for run in runs:
-            assert len({each["tag"] for each in call(ADMIN, "GET", f"/runs/{run['id']}")["samples"]}) == 2000
+            assert len(set(tags_in(run).values())) == 2000
         list(pool.map(sequence, runs, [READS - 7] * 2, PORTS))
 
-    top_up = plan()
+    top_up = plan(read_type)
     assert top_up["sample_ids"] == orders[0]["sample_ids"] + orders[1]["sample_ids"]
     for _ in range(2):
         sequence(top_up, 0)
-    try:
-        sequence(top_up, MOST_READS)
-        raise SystemExit("a good run's results were replaced with no overwrite")
-    except urllib.error.HTTPError as refusal:
-        assert json.load(refusal)["code"] == "run_has_results"
+    status, refusal = attempt(ADMIN, "PUT", f"/runs/{top_up['id']}/results", results(top_up, MOST_READS))
+    assert status == 409 and refusal["code"] == "run_has_results"
     sequence(top_up, MOST_READS, query="?overwrite=true")
-    assert call(ann, "GET", f"/orders/{orders[0]['id']}/bill")["total_cents"] == 1000 * (READS - 7)
+    assert bill(orders[0], ann) == 1000 * (READS - 7)
     assert all(each["is_ready"] for each in call(ann, "GET", "/comparisons")["items"])
 
     call(ADMIN, "POST", f"/runs/{top_up['id']}/fail?overwrite=true")
     assert len(call(ann, "GET", f"/comparisons/{listed[0]['id']}")["held_up_by"]) == 1000
-    call(ADMIN, "DELETE", f"/runs/{plan()['id']}")
+    call(ADMIN, "DELETE", f"/runs/{plan(read_type)['id']}")
 
     # The planner's worst case: a run with room left compares every waiting tag with those that are in.
     for order in orders[1::2]:
         call(ann, "POST", f"/samples/{order['sample_ids'][0]}/stop")
-    assert len(plan()["sample_ids"]) == 1999
+    assert len(plan(read_type)["sample_ids"]) == 1999
 
 
 def check_backlog():
     """A breeding trial of 80,000 samples, tagged from four plates, so that no run is ever full."""
-    read_type = call(ADMIN, "POST", "/read-types", {"name": "1x100", "cents_per_million": 1})["id"]
+    read_type = add_read_type("1x100", cents_per_million=1)
     ids = []
     for first in range(0, 80_000, 1000):
-        samples = [{"name": "plot", "tag": tag((first + at) % 1536), "reads_ordered": 1} for at in range(1000)]
-        order = call(ADMIN, "POST", "/orders", {"name": "trial", "read_type_id": read_type, "samples": samples})
-        call(ADMIN, "POST", "/intake-checks", {"passed": order["sample_ids"]})
-        ids += order["sample_ids"]
+        ids += passed_order(read_type, [tag((first + at) % 1536) for at in range(1000)], 1)["sample_ids"]
 
-    run = call(ADMIN, "POST", "/runs", {"read_type_id": read_type, "capacity": MOST_READS})
-    assert run["sample_ids"] == ids[:1536]
+    assert plan(read_type)["sample_ids"] == ids[:1536]
 
 
-def check_corrections():
-    """The largest intake request, in which an admin corrects a whole run after its top-up."""
-    account = call(ADMIN, "POST", "/accounts", {"name": "tess", "role": "technician"})["id"]
-    tess = call(ADMIN, "POST", f"/accounts/{account}/token")["token"]
-    read_type = call(ADMIN, "POST", "/read-types", {"name": "1x50", "cents_per_million": 10**6})["id"]
-    orders = []
-    for first in range(0, 4000, 1000):
-        samples = [{"name": "root", "tag": tag(first + at), "reads_ordered": 100} for at in range(1000)]
-        order = call(ADMIN, "POST", "/orders", {"name": "roots", "read_type_id": read_type, "samples": samples})
-        call(tess, "POST", "/intake-checks", {"failed": order["sample_ids"]})
-        orders.append(order)
-
+def check_late_passes():
+    """The largest intake request, in which an admin passes a whole run after its top-up."""
+    tess, read_type = add_account("tess", "technician"), add_read_type("1x50")
+    orders = [place_order(ADMIN, read_type, tags_from(first), 100) for first in range(0, 4000, 1000)]
+    for order in orders:
+        check_in(tess, failed=order["sample_ids"])
     for reads in [60, 40, 60, 40]:
-        sequence(call(tess, "POST", "/runs", {"read_type_id": read_type, "capacity": MOST_READS}), reads)
-
-    def bills():
-        return [call(ADMIN, "GET", f"/orders/{order['id']}/bill")["total_cents"] for order in orders]
+        sequence(plan(read_type, tess), reads)
 
     ids = [sample for order in orders for sample in order["sample_ids"]]
     checks = {"passed": ids[:2000], "failed": ids[2000:]}
-    try:
-        call(tess, "POST", "/intake-checks", checks)
-        raise SystemExit("a technician corrected samples that had been run")
-    except urllib.error.HTTPError as refusal:
-        assert refusal.code == 409
-    assert bills() == [100_000] * 4
+    assert attempt(tess, "POST", "/intake-checks", checks)[0] == 409
+    assert [bill(order) for order in orders] == [100_000] * 4
 
-    call(ADMIN, "POST", "/intake-checks", checks)
-    assert bills() == [60_000, 60_000, 100_000, 100_000]
+    check_in(ADMIN, **checks)
+    assert [bill(order) for order in orders] == [60_000, 60_000, 100_000, 100_000]
 
 
-def check_policies():
+def check_policies_and_holds():
     """The largest policy, and a full run that's put on hold, with two servers releasing one of it."""
-    read_type = call(ADMIN, "POST", "/read-types", {"name": "2x50", "cents_per_million": 10**6})["id"]
+    read_type = add_read_type("2x50")
 
     def set_policy(**policy):
         call(ADMIN, "PUT", f"/read-types/{read_type}/top-up-policy", policy)
 
-    def plan():
-        return call(ADMIN, "POST", "/runs", {"read_type_id": read_type, "capacity": MOST_READS})
-
-    def queue():
-        return call(ADMIN, "GET", f"/read-types/{read_type}/queue")
-
     def release(port):
-        try:
-            return call(ADMIN, "POST", f"/samples/{ids[0]}/release", port=port) or 204
-        except urllib.error.HTTPError as refusal:
-            return refusal.code
+        return attempt(ADMIN, "POST", f"/samples/{ids[0]}/release", port=port)[0]
 
     set_policy(tolerance_percent=20, margin_percent=200, min_top_up_reads=MOST_READS, max_top_ups=100)
     ids = []
     for first in [0, 1000]:
-        samples = [{"name": "seed", "tag": tag(first + at), "reads_ordered": READS} for at in range(1000)]
-        order = call(ADMIN, "POST", "/orders", {"name": "seeds", "read_type_id": read_type, "samples": samples})
-        call(ADMIN, "POST", "/intake-checks", {"passed": order["sample_ids"]})
-        ids += order["sample_ids"]
+        ids += passed_order(read_type, tags_from(first), READS)["sample_ids"]
 
-    sequence(plan(), READS * 4 // 5 - 1)
-    assert queue()["top_up"] == {"samples": 2000, "reads": 2000 * MOST_READS}
+    sequence(plan(read_type), READS * 4 // 5 - 1)
+    assert queue(read_type)["top_up"] == {"samples": 2000, "reads": 2000 * MOST_READS}
 
     set_policy(max_top_ups=1)
-    sequence(plan(), 0)
+    sequence(plan(read_type), 0)
     nothing = {"samples": 0, "reads": 0}
-    assert queue() == {"top_up": nothing, "initial": nothing, "on_hold": ids}
+    assert queue(read_type) == {"top_up": nothing, "initial": nothing, "on_hold": ids}
 
     with ThreadPoolExecutor() as pool:
         assert sorted(pool.map(release, PORTS)) == [204, 409]
-    top_up = plan()
+    top_up = plan(read_type)
     assert top_up["sample_ids"] == ids[:1]
     sequence(top_up, 1)
     assert call(ADMIN, "GET", f"/samples/{ids[0]}")["status"] == "complete"
-    assert queue()["on_hold"] == ids[1:]
+    assert queue(read_type)["on_hold"] == ids[1:]
 
 
-def check_tags():
+def check_tag_corrections():
     """The longest tags in a full run, with two servers correcting pairs of them to ones that clash."""
-    read_type = call(ADMIN, "POST", "/read-types", {"name": "2x75", "cents_per_million": 10**6})["id"]
-    tags = {}
-    for first in [0, 1000]:
-        samples = [{"name": "stem", "tag": tag(first + at), "reads_ordered": READS} for at in range(1000)]
-        order = call(ADMIN, "POST", "/orders", {"name": "stems", "read_type_id": read_type, "samples": samples})
-        call(ADMIN, "POST", "/intake-checks", {"passed": order["sample_ids"]})
-        tags.update(zip(order["sample_ids"], [each["tag"] for each in samples]))
-    run = call(ADMIN, "POST", "/runs", {"read_type_id": read_type, "capacity": MOST_READS})
+    read_type = add_read_type("2x75")
+    orders = [passed_order(read_type, tags_from(first), READS) for first in [0, 1000]]
+    tags = dict(zip(orders[0]["sample_ids"] + orders[1]["sample_ids"], tags_from(0, 2000)))
+    run = plan(read_type)
     ids = run["sample_ids"]
 
     def correct(sample, new, port=PORTS[0]):
-        try:
-            return call(ADMIN, "PUT", f"/samples/{sample}/tag", {"tag": new}, port) or 204
-        except urllib.error.HTTPError as refusal:
-            return refusal.code
-
-    def shown():
-        return {each["sample_id"]: each["tag"] for each in call(ADMIN, "GET", f"/runs/{run['id']}")["samples"]}
+        return attempt(ADMIN, "PUT", f"/samples/{sample}/tag", {"tag": new}, port)[0]
 
     assert correct(ids[0], tag(1999)) == 409
     with ThreadPoolExecutor() as pool:
@@ -225,32 +174,24 @@ def check_tags():
             tags[pair[winner]] = wanted[winner]
 
         # A whole plate was mistyped, and a script corrects its wells several at a time.
-        plate = {sample: tag(3000 + at) for at, sample in enumerate(ids[-96:])}
+        plate = dict(zip(ids[-96:], tags_from(3000, 96)))
         assert list(pool.map(correct, plate, plate.values(), PORTS * 48)) == [204] * 96
         tags.update(plate)
-    assert shown() == tags
+    assert tags_in(run) == tags
 
     sequence(run, READS)
     assert correct(ids[-1], tags[ids[0]]) == 204
-    assert shown() == tags
-    assert call(ADMIN, "GET", f"/orders/{order['id']}/bill")["total_cents"] == 1000 * READS
+    assert tags_in(run) == tags
+    assert bill(orders[1]) == 1000 * READS
 
 
-servers = [
-    subprocess.Popen([os.environ["PROGRAM"]], env={**os.environ, "PORT": str(port), "ADMIN_TOKEN": ADMIN})
-    for port in PORTS
-]
 try:
-    for port in PORTS:
-        wait_until_up(port)
-    check()
-    check_backlog()
-    check_corrections()
-    check_policies()
-    check_tags()
+    with lab.serving(os.environ["PROGRAM"], PORTS):
+        check_orders_through_top_ups()
+        check_backlog()
+        check_late_passes()
+        check_policies_and_holds()
+        check_tag_corrections()
 finally:
-    for server in servers:
-        server.terminate()
-        server.wait()
-    for route, seconds in sorted(slowest.items()):
+    for route, seconds in sorted(lab.slowest.items()):
         print(f"{seconds:6.2f} s  {route}")
