@@ -1,20 +1,43 @@
 # Sequencing top-up orders
-A lab's HTTP service, on Postgres. Researchers order a number of reads for each sample. Technicians
-plan runs and load their results. The service totals each sample's usable reads, puts those that
-fell short into the next run, decides who pays, and shows which samples hold up each comparison. Each
-read type's top-up policy says how close is enough, how large a top-up is, and how many a sample gets
-before it's put on hold.
+This is an HTTP service for a university's sequencing lab, and it keeps its data in Postgres.
+Researchers send in samples, and order an amount of sequencing for each. Many samples share one run of
+the sequencer, and some come out of it with too little. The service finds those, puts them in the next
+run, works out who pays, and shows each researcher which samples still hold up a planned comparison.
 
-## Running it
+## The lab's words
+- A **read** is a short stretch of decoded DNA. Each sample is ordered for a number of reads.
+- A **read type**, such as `2x150`, is a way to set up the sequencer, and has a price. Samples only
+  share a run if they were ordered as the same read type.
+- A **tag** is a short piece of DNA that's added to a sample, so that its reads can be told from the
+  others in its run. Two tags **clash** if they can't be told apart, and then can't share a run.
+- An **intake check** is the lab's test of a sample's quality when it arrives. A sample isn't run until
+  its check is recorded, and is then run whether it passed or failed.
+- A **run** is planned first. It becomes *good* when its results are loaded, and can be marked as
+  *failed* at any time. Only the reads of good runs are **usable**.
+- A sample is **complete** while it has enough usable reads, and is otherwise **short**.
+- A **top-up** is a sample's place in a later run, to make up for reads that a good run was planned to
+  give and didn't. All other reads are **initial**. Those include the repeat of a failed run, and the
+  rest of an order that didn't fit in one run.
+
+## Who pays
+The customer pays for usable reads as they arrive, up to the number ordered, at the price that the
+order was placed at. Reads beyond the order are free, and so is a failed run.
+
+The lab pays for the top-ups of a sample that passed its intake check. So if such a sample gets 60 of
+its 100 reads and is then topped up, the customer pays for 60. If the sample failed its check, the
+customer pays for its top-ups too. They aren't asked first, but they can stop the sample.
+
+A bill is a running total and not an invoice, since it changes when a run is failed or corrected.
+Taking payment is left to the lab.
+
+## Trying it
 Postgres 14 or later has to be installed. This starts a development database too:
 
     stet build
     export ADMIN_TOKEN=$(openssl rand -hex 16)
     kit/bin/with-database tmp/main &
 
-To use your own database, set `DATABASE_URL`. The server listens on `HOST` and `PORT`, which are
-127.0.0.1 and 8080 unless you set them. Once it's listening, this takes an order through a top-up,
-with the admin playing every part:
+Once the server is listening, this takes an order through a top-up, with the admin playing every part:
 
     api() { curl -s -X "$1" "127.0.0.1:8080$2" -H "Authorization: Bearer $ADMIN_TOKEN" ${3:+--json} ${3:+"$3"}; echo; }
     api POST /read-types '{"name": "2x150", "cents_per_million": 300}'
@@ -31,39 +54,99 @@ with the admin playing every part:
     api GET /orders/1/bill    # 10,500 cents, for 15 and 20 million reads
 
 ## Routes
-A researcher reaches only their own orders, samples and comparisons. Staff, who are the technicians
-and admins, see everyone's.
+A caller sends their token as `Authorization: Bearer …`. A researcher reaches only their own orders,
+samples and comparisons. Staff, who are the technicians and admins, see everyone's.
 
 | Route | Who | What it does |
 |-|-|-|
-| `POST /accounts` | admin | Adds a `name` with a `role` of `researcher`, `technician` or `admin` |
-| `POST /accounts/:id/token` | admin | Gives the account a new bearer token, and ends its last one. Account 1 is refused, since its token is `ADMIN_TOKEN`: change that and restart |
-| `GET /read-types` | any account | The price list, with each read type's top-up policy |
-| `POST /read-types`, `PUT /read-types/:id/price` | staff | Adds a read type, or sets its `cents_per_million` |
-| `PUT /read-types/:id/top-up-policy` | staff | Sets `tolerance_percent` (0 to 20), `margin_percent` (0 to 200), `min_top_up_reads` (1 to a trillion) and `max_top_ups` (0 to 100, or null for no limit). One that's left out takes its default, which is 0, 0, 1 and null |
-| `POST /orders` | any account | Orders up to 1,000 samples. A tag is `ACGT…`, or `ACGT…+ACGT…` for two indexes |
-| `GET /orders`, `/orders/:id`, `/orders/:id/bill` | owner, staff | Orders, their samples' progress, and the bill so far |
-| `GET /samples?intake=`, `/samples/:id` | owner, staff | A `status` is `awaiting_intake`, `waiting`, `on_hold`, `planned`, `complete` or `stopped`. A waiting sample's `next_run` says what it needs and who pays |
-| `POST /samples/:id/stop` | owner, staff | Keeps the sample out of any further run |
+| `POST /accounts` | admin | Adds a `name`, with a `role` of `researcher`, `technician` or `admin` |
+| `POST /accounts/:id/token` | admin | Gives the account a new token, and ends its last one |
+| `GET /read-types` | any account | Lists the read types, with their prices and top-up policies |
+| `POST /read-types` | staff | Adds a read type |
+| `PUT /read-types/:id/price` | staff | Sets its `cents_per_million` |
+| `PUT /read-types/:id/top-up-policy` | staff | Sets its top-up policy |
+| `GET /read-types/:id/queue` | staff | Shows how much is waiting, and the ids that are `on_hold`, lowest first |
+| `POST /orders` | any account | Places an order |
+| `GET /orders`, `/orders/:id` | owner, staff | Lists orders, or shows one with its samples' progress |
+| `GET /orders/:id/bill` | owner, staff | Shows the bill so far |
+| `GET /samples?intake=`, `/samples/:id` | owner, staff | Lists samples, or shows one |
+| `POST /samples/:id/stop` | owner, staff | Keeps the sample out of any further plan |
 | `POST /samples/:id/release` | staff | Gives a sample that's on hold one more top-up |
-| `PUT /samples/:id/tag` | staff | Corrects the sample's `tag`, whatever its status. Its planned run shows the new one, and finished runs keep theirs. A tag that clashes with another in its planned run is 409 `tag_clash`, since the sample may already be on the sequencer. If the tags really do clash, staff should cancel or fail that run |
-| `POST /intake-checks` | staff | Records the ids that `passed` and that `failed`. Once a sample is in a run, only an admin can change its check, and only from failed to passed, which takes its top-ups off the bill |
-| `GET /read-types/:id/queue` | staff | How many samples and reads are waiting, and the ids that are `on_hold`, lowest first |
-| `POST /runs`, `DELETE /runs/:id` | staff | Plans the next run, of `capacity` reads and up to 2,000 samples, or cancels a plan. With nothing waiting that's 409 `nothing_to_run`, and with no room for the first top-up's minimum, 409 `capacity_too_small` |
-| `GET /runs?state=`, `/runs/:id` | staff | Runs, which are `planned`, `good` or `failed`, and their samples |
-| `PUT /runs/:id/results`, `POST /runs/:id/fail` | staff | Loads each sample's reads, or marks the run as failed. To change a good run's results or to fail it, add `?overwrite=true`. Otherwise that's 409 `run_has_results`, even for an admin, since the id may be mistyped. The results that it already has can always be sent again |
-| `POST /comparisons`, `DELETE /comparisons/:id` | owner | Plans a comparison of 2 to 1,000 samples, or drops one |
-| `GET /comparisons`, `/comparisons/:id` | owner, staff | Whether each `is_ready`, and what it's `held_up_by` |
-| `GET /healthz` | anyone, with no token | 200 if the database answers within 3 s, and otherwise 503 |
+| `PUT /samples/:id/tag` | staff | Corrects the sample's `tag` |
+| `POST /intake-checks` | staff | Records the ids that `passed` and that `failed` |
+| `POST /runs` | staff | Plans a read type's next run, of up to `capacity` reads |
+| `GET /runs?state=`, `/runs/:id` | staff | Lists runs, or shows one with its samples |
+| `DELETE /runs/:id` | staff | Cancels a run that's still planned |
+| `PUT /runs/:id/results` | staff | Loads each sample's reads |
+| `POST /runs/:id/fail` | staff | Marks the run as failed |
+| `POST /comparisons`, `DELETE /comparisons/:id` | owner | Plans a comparison of samples, or drops one |
+| `GET /comparisons`, `/comparisons/:id` | owner, staff | Shows whether each `is_ready`, and what it's `held_up_by` |
+| `GET /healthz` | anyone, with no token | Says whether the database is answering |
 
 A list takes `limit`, `after` from the last page's `next`, and the filter that's shown above, if it has
 one. Any other parameter is 400, with its name in `field`. A write that's sent again with the same
-`Idempotency-Key` header within a day is only done once, apart from making a token. NOTES.md has the
-finer rules, such as who pays for what.
+`Idempotency-Key` header within a day is only done once, apart from making a token.
 
-A build from before top-up policies still runs on this database, but ignores them. So set a policy
-only once every copy of the server has been replaced. A build from before `overwrite` runs too, but
-can't change or fail a good run.
+## Day to day
+NOTES.md has the finer rules that this section leaves out.
+
+**Samples.** A tag is written in capitals, as `ACGTACGT`, or as `ACGTACGT+TTGGCCAA` if it has two
+parts, which are called indexes. A sample's `status` is `awaiting_intake`, `waiting`, `on_hold`,
+`planned`, `complete` or `stopped`. While it's waiting, its `next_run` says what it needs and who pays.
+
+**Planning.** A run takes top-ups first and then initial reads, with the oldest sample first within
+each. If nothing is waiting, a plan is refused with 409 `nothing_to_run`. If the run has no room for
+the first top-up's minimum, it's refused with 409 `capacity_too_small`.
+
+**Top-up policies.** Each read type has a policy. Setting it replaces all four fields, so one that's
+left out takes its default.
+
+| Field | What it says | Range | Default |
+|-|-|-|-|
+| `tolerance_percent` | How far under its order a sample may be, and still be complete | 0 to 20 | 0 |
+| `margin_percent` | How much a top-up asks for beyond what's missing | 0 to 200 | 0 |
+| `min_top_up_reads` | The smallest top-up that's planned | 1 to a trillion | 1 |
+| `max_top_ups` | How many good top-ups a sample gets before it's put on hold | 0 to 100, or null for no limit | null |
+
+An order keeps the tolerance that it was placed at. The other three apply at once to every order, but
+change no run that's already planned.
+
+**Correcting an intake check.** Once a sample is in a run, only an admin can change its check, and only
+from failed to passed. That's called a *late pass*, and it takes the sample's top-ups off the bill.
+
+**Correcting a tag.** Staff can correct a tag whatever the sample's status. Its planned run and later
+plans take the new tag, and finished runs keep the one that they had. A tag that clashes with another
+in its planned run is refused with 409 `tag_clash`, since the sample may already be on the sequencer.
+If the tags really do clash, staff should cancel or fail that run.
+
+**Correcting a run.** To change a good run's results, or to fail it, add `?overwrite=true`. Without
+that, even an admin gets 409 `run_has_results`, since the run's id may have been mistyped. The results
+that a run already has can always be sent again.
+
+## Running it for a lab
+Set `DATABASE_URL` to your database, and `ADMIN_TOKEN` to a secret of at least 16 bytes. The server
+listens on `HOST` and `PORT`, which are 127.0.0.1 and 8080 unless you set them. Any number of copies
+can share one database.
+
+`ADMIN_TOKEN` is the token of account 1, the first admin, so that account can't be given another. To
+replace it, change the setting and restart. Point a monitor at `/healthz`, which is 200 if the database
+answers within 3 s, and otherwise 503.
+
+### Limits on size
+An order has up to 1,000 samples, a comparison 2 to 1,000, and a run up to 2,000. A number of reads is
+at most a trillion. An account can have 10,000 orders and 10,000 comparisons, which can take some 10 GB
+of disk. Nothing else limits what an account stores, or its rate of requests.
+
+Planning slows as a read type's waiting and finished samples grow. It has taken about 4 s with 300,000
+waiting, or with 500,000 finished. It runs out of memory at about 1.3 million that are waiting or on
+hold, and sooner if they have long names or many runs. Other writes can stop it sooner too: with
+900,000 waiting, one intake check a second made it answer 503.
+
+### Upgrading
+A new build migrates the database when it starts. Older builds still run on it, with two cautions:
+- A build from before top-up policies ignores them. So set a policy only once every copy of the server
+  has been replaced.
+- A build from before `overwrite` can't change or fail a good run.
 
 ## What's proved, and what isn't
 ### Proved
@@ -71,7 +154,6 @@ These are proved of the functions that make each decision, for any history of ru
 return. The code around those functions is only tested. It finds the samples and their runs, price,
 tolerance and policy, acts on the decision, saves it, and sends the reply.
 
-A sample is *short* until it's complete. *Initial* reads are any that aren't a top-up.
 - **Plans.** No two samples in a plan have tags that clash. Two tags clash unless they differ at a
   position that both have, in either index. A plan stays within its capacity, and has at most 2,000
   samples. Each gets what it asked for, except that the last may get less if that fills the run. No new
@@ -101,7 +183,7 @@ A sample is *short* until it's complete. *Initial* reads are any that aren't a t
   passed intake. Other reads cost the order's price, with each line rounded down to a cent. That
   includes extra initial reads that happen to cover an earlier shortfall. The payer that's shown for a
   next run is the lab exactly when it's a top-up of a sample that passed intake.
-- **Intake corrections.** Changing a sample's check from failed to passed never raises what it costs.
+- **Late passes.** Changing a sample's check from failed to passed never raises what it costs.
   Its top-ups become the lab's, and the rest of its charges stay as they were. So do its status and
   what it asks of the next run. That no other change is allowed after a run is checked at run time.
 - **Tag corrections.** A new tag is refused as a clash exactly when it clashes with another sample's in
@@ -127,38 +209,25 @@ Whichever route writes to it, the database refuses:
 
 ### Only tested
 - **Finding the waiting samples.** That query has its own copy of the rule for being short, so that
-  finished work isn't loaded. src/runs.tests compares it with the proved rule on 1,736 histories,
-  which have up to two finished runs each, at tolerances of 0 and 7 percent.
-- **Loading and saving rows,** which includes keeping read types apart, the order of a sample's runs,
-  an order's price and tolerance, releases, the queue's totals and the order of its held ids.
-  src/model.tests compares the server with a plain model, on generated histories of up to 20 steps and
-  nineteen of 120. They have two researchers, two read types, tags of several lengths, changed prices
-  and policies, releases, corrected tags, intake checks and results, mistyped run ids, and restarts.
-- **Setting a policy.** src/policies.tests checks its ranges and defaults, that it leaves a planned run
-  alone, and that rows stored before policies have the defaults.
-- **Who may see and do what.** src/main.tests tries each route as another researcher, apart from making
-  a token, which src/accounts.tests covers. It also plays a scene twice, with different orders and
-  results for one researcher, and expects another to be sent the same replies and refusals.
-- **Correcting an intake check.** src/samples.tests checks that only an admin's request is declared to
-  be one, that a refused request saves nothing, and that a sample stored by the last release can be
-  corrected. The model's histories have corrections by both kinds of staff.
-- **Correcting a tag.** src/tag_corrections.tests checks what samples, orders and runs then show,
-  including runs stored by the last release, and that a refused request saves nothing. The database
-  refuses equal tags in a run, but only the server refuses other clashes.
-- **Overwriting a run.** src/overwrites.tests checks that only a request with `overwrite=true` is
-  declared to overwrite, and that runs stored by an earlier release are kept too.
-- **Callers who act at once, and faults.** Plans race each other, and results race other results, a
-  plan, a cancel and a failing of their run, in a few orders each. An intake correction races results
-  and other checks. A release races another and a stop, and a new policy races a plan. A tag's
-  correction races another, a plan, results and a failing of its run. Results are also loaded, and a
-  tag corrected, under simulated faults.
-- **Lists.** src/inputs.tests sends each one generated parameters, and expects it to take only its own.
-- **The health check.** src/health.tests takes the database through generated outages and returns.
+  finished work isn't loaded. A test compares it with the proved rule on 1,736 histories of up to two
+  finished runs. Another counts the rows that it reads, to show that it skips samples awaiting intake.
+- **Loading and saving.** This includes keeping read types apart, the order of a sample's runs, an
+  order's price and tolerance, and the queue's totals. The tests in src/model/ compare the server with
+  a plain model after every step of many random histories, nineteen of which have 120 steps.
+- **Who may see and do what.** Each route is tried as another researcher, apart from making a token,
+  which has its own tests. A scene is also played twice, with different orders and results for one
+  researcher, and another has to be sent the same replies both times.
+- **Refusing a request.** Tests show that bad input and unknown filters are refused, and that a refused
+  request saves nothing. They also show that the server only declares a transaction to be an admin's,
+  or an overwrite, when it is one. The database refuses equal tags in a run, but only the server
+  refuses other clashes.
+- **Callers who act at once, and faults.** Requests that touch the same sample or run are raced in a
+  few orders each. Results are loaded, and a tag is corrected, under simulated faults. The health check
+  is taken through generated outages.
+- **Upgrading.** The server is started on rows that were stored under each of four earlier schemas.
 - **Size.** test/full_size.py sends the largest requests to two real servers, and plans a run from a
-  backlog of 80,000 samples. Planning slows as a read type's waiting and finished samples grow. It has
-  taken about 4 s with 300,000 waiting, or with 500,000 finished. It runs out of memory at about
-  1.3 million that are waiting or on hold, and sooner if they have long names or many runs. Other
-  writes can stop it sooner too: with 900,000 waiting, one intake check a second made it answer 503.
-- **Samples that are awaiting intake.** src/runs.tests has Postgres count the rows that a plan reads,
-  to show that it skips them. slow/flood.py, which the gate doesn't run, times plans and the queue
-  beside 9.9 million of them, during intake checks.
+  backlog of 80,000 samples. slow/flood.py times plans beside 9.9 million samples that are awaiting
+  intake.
+
+To check all of this, run `stet prove --thorough` and `stet test --thorough --scripts`. Those leave out
+slow/flood.py, whose first lines say how to run it.
