@@ -45,9 +45,9 @@ These are the ones that neither SPEC.md nor README.md gives.
 ### After a run is failed
 - Its reads are run again on the same terms as before. So if a top-up and the run that it made up for
   are both failed, those reads are run again as initial ones, and charged.
-- A top-up only makes up for runs that came before it, and a shortfall is topped up only once. If one
-  of those runs is failed, the top-up's reads still count toward the order, and a repeat that falls
-  short gets a top-up of its own.
+- A top-up only makes up for runs that came before it. If one of those is failed, the top-up's reads
+  still count toward the order, and a repeat that falls short gets a top-up of its own. A shortfall
+  that a good top-up has made up isn't topped up again.
 
 ### Holds and releases
 - A top-up that was cut short to fill a run counts toward `max_top_ups`. With no limit, a sample that

@@ -121,7 +121,7 @@ If the tags really do clash, staff should cancel or fail that run.
 
 **Correcting a run.** To change a good run's results, or to fail it, add `?overwrite=true`. Without
 that, even an admin gets 409 `run_has_results`, since the run's id may have been mistyped. The results
-that a run already has can always be sent again.
+that a good run already has can always be sent again. Failing a run is final.
 
 ## Running it for a lab
 Set `DATABASE_URL` to your database, and `ADMIN_TOKEN` to a secret of at least 16 bytes. The server
@@ -221,9 +221,9 @@ Whichever route writes to it, the database refuses:
   request saves nothing. They also show that the server only declares a transaction to be an admin's,
   or an overwrite, when it is one. The database refuses equal tags in a run, but only the server
   refuses other clashes.
-- **Callers who act at once, and faults.** Requests that touch the same sample or run are raced in a
-  few orders each. Results are loaded, and a tag is corrected, under simulated faults. The health check
-  is taken through generated outages.
+- **Callers who act at once, and faults.** Plans, results, releases and corrections race other requests,
+  in a few orders each. Results are loaded, and a tag is corrected, under simulated faults. The health
+  check is taken through generated outages.
 - **Upgrading.** The server is started on rows that were stored under each of four earlier schemas.
 - **Size.** test/full_size.py sends the largest requests to two real servers, and plans a run from a
   backlog of 80,000 samples. slow/flood.py times plans beside 9.9 million samples that are awaiting

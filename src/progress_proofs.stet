@@ -22,8 +22,8 @@ pub proof fn a_policy_never_changes_what_is_complete(sample: Progress, policy: P
 // is a plain function that makes the changes and returns whether its rule held, and `claim result`
 // says that it always does.
 
-// If runs give a waiting sample what it asks for, it's complete after
-// two at most: the rest of its order, and a top-up. Only a hold can keep it from that top-up.
+// If runs give a waiting sample what it asks for, it's complete after two at most: the rest of its
+// order, and a top-up. Only a hold can keep it from that top-up.
 pub fn two_full_runs_are_enough(take sample: Progress) -> Bool {
   claim result
 
@@ -43,8 +43,8 @@ pub fn two_full_runs_are_enough(take sample: Progress) -> Bool {
   sample.status() == :complete or (sample.status() == :on_hold and sample.good_top_ups() == top_ups)
 }
 
-// However few reads a good run gives, nothing that it was planned for
-// comes back as initial reads, which the customer would pay for.
+// However few reads a good run gives, nothing that it was planned for comes back as initial reads,
+// which the customer would pay for.
 pub fn a_shortfall_is_never_initial(
   take sample: Progress,
   planned_reads: PositiveReads,
